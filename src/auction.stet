@@ -1,0 +1,115 @@
+// The humming: who may hum what, and when it's over.
+import ./cards { Seat, Tune }
+
+// Even the whole deck makes no more than eight verses of one tune.
+pub type Level = Int where 1 <= it <= 8
+
+// A claim that the pair can make this many verses of this tune.
+pub data Hum { verses: Level, tune: Tune }
+
+pub fn Hum.is_above(self, other: Hum) -> Bool {
+  @verses > other.verses or (@verses == other.verses and Int(@tune) > Int(other.tune))
+}
+
+// Every hum, from the lowest to the highest.
+pub const ladder: List<Hum> = list_hums()
+
+fn list_hums() -> List<Hum> {
+  var hums = List<Hum>()
+  for verses in 1..=8 {
+    for tune in Tune.all { hums.push(Hum { verses, tune }) }
+  }
+
+  hums
+}
+
+pub fn Hum.code(self) -> Text { "{@verses}{@tune.letter}" }
+pub fn Hum.title(self) -> Text { "{@verses} {@tune.title}" }
+
+pub fn parse_level(text: Str) -> Level? { Level.of(try text.parse_digits(10)) }
+
+// Reads "2B", "2 b" or "2 Bell".
+pub fn parse_hum(text: Str) -> Hum? {
+  verses = try parse_level(text.first_bytes(1))
+  name = text[1..].trim()
+  tune = try Tune.all.first_where(
+    each => name.equals_no_case_ascii(each.letter) or name.equals_no_case_ascii(each.title)
+  )
+
+  Hum { verses, tune }
+}
+
+pub type Call = hum(Hum) | pass
+
+// A hum that was made. `answering` is the last hum that its maker's partner had made by then.
+pub data Bid { seat: Seat, hum: Hum, answering: Hum? }
+
+pub type Auction {
+  pub readonly turn: Seat,
+  pub readonly bids: List<Bid> = [],
+  pub readonly passes: Size = 0,  // since the last hum
+}
+  // Every hum is higher than the one before.
+  claim every at in 1..@bids.size { @bids[at].hum.is_above(@bids[at - 1].hum) }
+
+pub type Refusal = over | too_low(Hum)
+
+pub fn Auction.new(opener: Seat) -> Auction {
+  claim result.bids == []
+
+  Auction { turn: opener }
+}
+
+// The humming ends once everyone else has passed up the chance to beat the top hum.
+pub fn Auction.is_over(self) -> Bool {
+  @passes >= if @bids.is_empty() { 4 } else { 3 }
+}
+
+pub fn Auction.top(self) -> Bid? { @bids.last() }
+
+// The hum that whoever has the turn would be answering.
+pub fn Auction.partners_hum(self) -> Hum? {
+  @bids.last_where(bid => bid.seat == @turn.partner())?.hum
+}
+
+pub fn Auction.refusal(self, call: Call) -> Refusal? {
+  if @is_over() { return :over }
+  if call is :hum(hum) and @top() is some(top) and not hum.is_above(top.hum) {
+    return :too_low(top.hum)
+  }
+
+  none
+}
+
+// The hums that are still open, from the lowest.
+pub fn Auction.open_hums(self) -> List<Hum> { ladder.filter(hum => @refusal(:hum(hum)) is none) }
+
+// Makes a call for whoever has the turn.
+pub fn Auction.call(edit self, call: Call) {
+  claim fails == ((old self).refusal(call) is not none)
+  claim if fails { self == old self } else { @turn == (old @turn).next() }
+  claim if succeeds and call is :hum(hum) {
+    @bids == old @bids + [Bid { seat: old @turn, hum, answering: (old self).partners_hum() }]
+  } else {
+    @bids == old @bids
+  }
+
+  if @refusal(call) is some(reason) { fail reason }
+  if call is :hum(hum) {
+    @bids.push(Bid { seat: @turn, hum, answering: @partners_hum() })
+    @passes = 0
+  } else {
+    @passes += 1
+  }
+
+  @turn = @turn.next()
+}
+
+// No hum can be made twice, so the humming can't go round in circles.
+pub proof fn hums_never_repeat(auction: Auction, earlier: Size, later: Size) {
+  require earlier < later < auction.bids.size
+  claim auction.bids[later].hum.is_above(auction.bids[earlier].hum)
+  claim auction.bids[later].hum != auction.bids[earlier].hum
+
+  if earlier < later - 1 { hums_never_repeat(auction, earlier, later - 1) }
+}
