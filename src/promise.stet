@@ -1,0 +1,171 @@
+// What a hum can promise about a hand, such as "4+ this, 0-1 echoes or 3+ echoes".
+import ./cards { Card, Part, Tune }
+
+// `this` is the tune that was hummed, and `next` is the one that it borrows from.
+pub type Tunes = every_tune | this | next | named(Tune)
+
+// A sort of card to count. An echo belongs to no tune and no part.
+pub type Group = echoes | fragments(Tunes, Part?)
+
+pub type Count = Int where 0 <= it <= cards.hand_size
+pub type Groups = List<Group> where it.size > 0
+
+// The hand has from `low` to `high` cards that are in any of these groups.
+pub data Clause { low: Count, high: Count, groups: Groups } where low <= high
+
+// A hand keeps a promise by meeting every clause of any one of its ways.
+pub data Promise { ways: List<List<Clause>> } where ways.size > 0
+
+pub const nothing = Promise { ways: [[]] }
+
+// Returns none if any tune will do.
+fn Tunes.resolve(self, hummed: Tune) -> Tune? {
+  match self {
+    :every_tune => none
+    :this => hummed
+    :next => hummed.next()
+    :named(tune) => tune
+  }
+}
+
+pub fn Group.has(self, card: Card, hummed: Tune) -> Bool {
+  claim result == is_in(card, self, hummed)
+
+  match (self, card) {
+    (:echoes, :echo) => true
+    (:fragments(tunes, wanted), :fragment(tune, part)) =>
+      (tunes.resolve(hummed) else tune) == tune and (wanted else part) == part
+    else => false
+  }
+}
+
+pub fn Clause.counts(self, card: Card, hummed: Tune) -> Bool {
+  @groups.any(group => group.has(card, hummed))
+}
+
+pub fn Promise.is_kept_by(self, hand: [Card], hummed: Tune) -> Bool {
+  claim result == is_true_of(self, hand, hummed)
+
+  @ways.any(way => way.all(clause => {
+    clause.low <= hand.count(card => clause.counts(card, hummed)) <= clause.high
+  }))
+}
+
+// What it means for a hand not to contradict a promise.
+pub spec fn is_true_of(promise: Promise, hand: [Card], hummed: Tune) -> Bool {
+  promise.ways.any(
+    way => way.all(clause => clause.low <= tally(hand, clause, hummed) <= clause.high)
+  )
+}
+
+spec fn tally(hand: [Card], clause: Clause, hummed: Tune) -> Int {
+  hand.count(card => clause.groups.any(group => is_in(card, group, hummed)))
+}
+
+spec fn is_in(card: Card, group: Group, hummed: Tune) -> Bool {
+  :fragment(tune, part) = card else return group == :echoes
+  :fragments(tunes, wanted) = group else return false
+  (wanted is none or wanted == part)
+    and (tunes == :every_tune
+      or tunes == :named(tune)
+      or (tunes == :this and tune == hummed)
+      or (tunes == :next and tune == hummed.next()))
+}
+
+// Writes the promise as `parse` reads it. Given the hummed tune, it names `this` and `next`.
+pub fn Promise.text(self, hummed: Tune? = none) -> Text {
+  @ways
+    .map(way => {
+      if way.is_empty() { "nothing" } else { way.map(clause => clause.text(hummed)).join(", ") }
+    })
+    .join(" or ")
+}
+
+fn Clause.text(self, hummed: Tune?) -> Text {
+  groups = @groups.map(group => group.text(hummed)).join("/")
+  if @low == @high { return "{@low} {groups}" }
+  if @high == cards.hand_size { "{@low}+ {groups}" } else { "{@low}-{@high} {groups}" }
+}
+
+fn Group.text(self, hummed: Tune?) -> Text {
+  match self {
+    :echoes => "echoes"
+    :fragments(:every_tune, some(part)) => "{part.name}s"
+    :fragments(tunes, some(part)) => "{tunes.text(hummed)} {part.name}s"
+    :fragments(tunes, none) => tunes.text(hummed)
+  }
+}
+
+fn Tunes.text(self, hummed: Tune?) -> Str {
+  match self {
+    :every_tune => "fragments"
+    :this => hummed?.title else "this"
+    :next => hummed?.next().title else "next"
+    :named(tune) => tune.title
+  }
+}
+
+// A line that the player wrote can't be understood. The message says what would do.
+pub data Unreadable { message: Text }
+
+pub fn parse(text: Str) -> Promise {
+  spaced = text.lower_ascii().words().list().join(" ")
+  var ways = List<List<Clause>>()
+  for way in spaced.split_text(" or ") {
+    ways.push(
+      if way == "nothing" { [] } else { way.split(',').map(clause => parse_clause(clause)) }
+    )
+  }
+
+  Promise { ways }
+}
+
+fn parse_clause(text: Str) -> Clause {
+  (range, some(counted)) = text.trim().cut(' ') else fail Unreadable {
+    message: "A promise needs a number and what to count, as in: 4+ this, 0-1 echoes",
+  }
+
+  (low, high) = parse_range(range) else fail Unreadable {
+    message: "\"{range}\" isn't a number of cards from 0 to 13. Write 3 (exactly), 3+ or 1-3.",
+  }
+
+  groups = counted.split('/').map(group => {
+    parse_group(group) else fail Unreadable {
+      message: "I can't count \"{group.trim()}\". Try this, next, Bell, openings, "
+        + "Bell closes, echoes or this/echoes.",
+    }
+  })
+
+  Clause { low, high, groups }
+}
+
+fn parse_range(text: Str) -> (Count, Count)? {
+  if text.strip_suffix("+") is some(least) { return (try parse_count(least), cards.hand_size) }
+  (first, last) = text.cut('-')
+  low = try parse_count(first)
+  high = try parse_count(last else first)
+  if low <= high { (low, high) } else { none }
+}
+
+fn parse_count(text: Str) -> Count? { Count.of(try text.parse_digits(10)) }
+
+fn parse_group(text: Str) -> Group? {
+  match text.words().list() {
+    ["echo"] | ["echoes"] => :echoes
+    [word] if parse_part(word) is some(part) => :fragments(:every_tune, part)
+    [tunes] => :fragments(try parse_tunes(tunes), none)
+    [tunes, part] => :fragments(try parse_tunes(tunes), try parse_part(part))
+    else => none
+  }
+}
+
+fn parse_part(word: Str) -> Part? { Part.from_name(word.trim_suffix("s")) }
+
+fn parse_tunes(word: Str) -> Tunes? {
+  match word {
+    "fragments" => :every_tune
+    "this" => :this
+    "next" => :next
+    else => :named(try Tune.from_name(word))
+  }
+}
