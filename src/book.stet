@@ -1,0 +1,153 @@
+// A pair's published meanings. Each line, such as "open 1* = 4+ this", says what some hums promise.
+import ./auction { Hum, Level }
+import ./cards { Tune }
+import ./promise { Promise, Unreadable }
+
+// One hum, or with no tune, all four at a level.
+pub data Hums { verses: Level, tune: Tune? }
+
+// What the partner has to have hummed for a line to apply.
+pub type Cue = always | open | reply | raise | after(Hums)
+
+pub data Occasion { cue: Cue, hums: Hums }
+pub data Line { occasion: Occasion, promise: Promise }
+pub type Book { pub readonly lines: List<Line> = [] }
+
+fn Hums.has(self, hum: Hum) -> Bool { hum.verses == @verses and (@tune else hum.tune) == hum.tune }
+
+// `answering` is the partner's last hum, if there is one.
+pub fn Occasion.applies(self, hum: Hum, answering: Hum?) -> Bool {
+  @hums.has(hum) and match @cue {
+    :always => true
+    :open => answering is none
+    :reply => answering is not none
+    :raise => answering?.tune == hum.tune
+    :after(hums) => answering is some(partners) and hums.has(partners)
+  }
+}
+
+fn Hums.includes(self, other: Hums) -> Bool {
+  @verses == other.verses and (@tune is none or @tune == other.tune)
+}
+
+// True only if this applies wherever the other does.
+pub fn Occasion.includes(self, other: Occasion) -> Bool {
+  @hums.includes(other.hums) and match (@cue, other.cue) {
+    (:always, _) | (:reply, :raise | :after(_)) => true
+    (:after(wide), :after(narrow)) => wide.includes(narrow)
+    else => @cue == other.cue
+  }
+}
+
+pub fn Book.new() -> Book { Book {} }
+
+// Where lines overlap, the later one wins. A hum that no line covers promises nothing.
+pub fn Book.meaning(self, hum: Hum, answering: Hum?) -> Promise {
+  claim result == meaning_in(@lines, hum, answering)
+
+  for at, line in reverse @lines {
+    invariant meaning_in(@lines, hum, answering) == meaning_in(@lines[..at], hum, answering)
+
+    if line.occasion.applies(hum, answering) { return line.promise }
+  }
+
+  promise.nothing
+}
+
+spec fn meaning_in(lines: [Line], hum: Hum, answering: Hum?) -> Promise {
+  last = lines.last() else return promise.nothing
+  if last.occasion.applies(hum, answering) { return last.promise }
+  meaning_in(lines[..lines.size - 1], hum, answering)
+}
+
+// Adds a line, and returns the earlier ones that it leaves with nothing to say.
+pub fn Book.define(edit self, line: Line) -> List<Line> {
+  // The line takes effect wherever it applies, and no other meaning changes.
+  claim every hum: Hum, answering: Hum? {
+    meaning_in(@lines, hum, answering)
+      == if line.occasion.applies(hum, answering) {
+        line.promise
+      } else {
+        meaning_in(old @lines, hum, answering)
+      }
+  }
+
+  var kept = List<Line>(), replaced = List<Line>()
+  for at, earlier in @lines {
+    invariant every hum: Hum, answering: Hum? {
+      line.occasion.applies(hum, answering)
+        or meaning_in(kept, hum, answering) == meaning_in(@lines[..at], hum, answering)
+    }
+
+    if line.occasion.includes(earlier.occasion) {
+      replaced.push(earlier)
+    } else {
+      kept.push(earlier)
+    }
+  }
+
+  @lines = kept + [line]
+  replaced
+}
+
+// Returns false if no line is for just that occasion.
+pub fn Book.forget(edit self, occasion: Occasion) -> Bool {
+  at = @lines.find_where(line => line.occasion == occasion) else return false
+  _ = @lines.remove(at)
+  true
+}
+
+fn Hums.text(self) -> Text { "{@verses}{@tune?.letter else "*"}" }
+
+pub fn Occasion.text(self) -> Text {
+  cue = match @cue {
+    :always => ""
+    :open => "open "
+    :reply => "reply "
+    :raise => "raise "
+    :after(hums) => "after {hums.text()} "
+  }
+
+  cue + @hums.text()
+}
+
+pub fn Line.text(self) -> Text { "{@occasion.text()} = {@promise.text()}" }
+
+pub fn parse(text: Str) -> Book {
+  var book = Book()
+  for line in text.lines() { _ = book.define(parse_line(line)) }
+  book
+}
+
+pub fn parse_line(text: Str) -> Line {
+  (occasion, some(promised)) = text.cut('=')
+    else fail Unreadable { message: "A meaning looks like this: open 1* = 4+ this" }
+
+  Line { occasion: parse_occasion(occasion), promise: promise.parse(promised) }
+}
+
+pub fn parse_occasion(text: Str) -> Occasion {
+  lower = text.lower_ascii()
+  match lower.words().list() {
+    [hums] => Occasion { cue: :always, hums: parse_hums(hums) }
+    ["open", hums] => Occasion { cue: :open, hums: parse_hums(hums) }
+    ["reply", hums] => Occasion { cue: :reply, hums: parse_hums(hums) }
+    ["raise", hums] => Occasion { cue: :raise, hums: parse_hums(hums) }
+    ["after", first, hums] => Occasion { cue: :after(parse_hums(first)), hums: parse_hums(hums) }
+    else => fail Unreadable {
+      message: "Say which hums you mean, as in: 2B, open 1*, reply 2*, raise 3* or after 1A 1B",
+    }
+  }
+}
+
+fn parse_hums(word: Str) -> Hums {
+  if word.strip_suffix("*") is some(level) and auction.parse_level(level) is some(verses) {
+    return Hums { verses, tune: none }
+  }
+
+  hum = auction.parse_hum(word) else fail Unreadable {
+    message: "\"{word}\" isn't a hum. Write 1 to 8 and then A, B, C, D, or * for all four.",
+  }
+
+  Hums { verses: hum.verses, tune: hum.tune }
+}

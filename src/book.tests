@@ -1,0 +1,50 @@
+const sample = """
+  2* = 1 this
+  open 2* = 2 this
+  reply 2C = 3 this
+  raise 2* = 4 this
+  after 1* 2D = 5 this
+  after 1A 2B = 6 this
+  """
+
+fn means(book: Book, hum: Str, answering: Str = "") -> Text {
+  book.meaning(auction.parse_hum(hum) else panic("not a hum"), auction.parse_hum(answering)).text()
+}
+
+test "each cue picks out its own occasions, and the later line wins" {
+  book = parse(sample)
+  expect means(book, "1A") == "nothing"
+  expect means(book, "2B", "1C") == "1 this"
+  expect means(book, "2C") == "2 this"
+  expect means(book, "2C", "1A") == "3 this"
+  expect means(book, "2C", "1C") == "4 this"
+  expect means(book, "2D", each("1A", "1D")) == "5 this"
+  expect means(book, "2D", "2A") == "1 this"
+  expect means(book, "2B", "1A") == "6 this"
+}
+
+test "a wider line replaces the lines that it covers" {
+  var book = parse(sample)
+  replaced = book.define(parse_line("reply 2* = 0 echoes"))
+  expect replaced.map(line => line.occasion.text())
+    == ["reply 2C", "raise 2*", "after 1* 2D", "after 1A 2B"]
+  expect means(book, "2C") == "2 this"
+}
+
+test "forgetting a line uncovers the one beneath it" {
+  var book = parse(sample)
+  expect book.forget(parse_occasion("OPEN 2*"))
+  expect not book.forget(parse_occasion("open 2*"))
+  expect means(book, "2C") == "1 this"
+}
+
+test "a line that can't be read is refused" {
+  line = each("1A", "= 4 this", "9* = 4 this", "after 1A = 4 this", "shout 1A = 4 this", "1A =")
+  expect parse_line(line) fails Unreadable { .. }
+}
+
+test "a book reads back as it was written" (lines: List<Line>) {
+  var book = Book()
+  for line in lines { _ = book.define(line) }
+  expect parse(book.lines.map(line => line.text()).join("\n")) == book
+}
