@@ -1,0 +1,23 @@
+import ./auction { Hum }
+import ./book
+import ./cards { Deal, Seat }
+import ./ride { Books, Ride }
+
+pub fn hum(code: Str) -> Hum { auction.parse_hum(code) else panic("not a hum") }
+
+// A ride with an unshuffled deck. You hold twelve Anvils and a Bell, Idris eleven Bells and two
+// Canaries, Gwen ten Canaries and three Drifts, and Mair nine Drifts and all four echoes.
+pub fn sorted_ride(ours: Str, theirs: Str = "", opener: Seat = :you) -> Ride {
+  Ride(
+    Deal { cards: cards.deck },
+    Books { us: book.parse(ours), rivals: book.parse(theirs) },
+    opener,
+  )
+}
+
+// Makes calls such as "1A - 2A", where a dash is a pass.
+pub fn make_calls(edit ride: Ride, calls: Str) {
+  for word in calls.words() {
+    ride.call(if word == "-" { :pass } else { :hum(hum(word)) })
+  }
+}

@@ -1,0 +1,42 @@
+// What a song is worth.
+import ./auction { Bid, Hum, Level }
+import ./cards { Pair }
+
+pub const points_per_missing_verse = 10
+
+// What a pair wins by making the verses that it claimed. Spare verses add nothing.
+pub table stake(claimed: Level) -> Size {
+  1 => 1
+  2 => 2
+  3 => 4
+  4 => 8
+  5 => 16
+  6 => 32
+  7 => 64
+  8 => 128
+}
+
+pub data Award { pair: Pair, points: Size }
+
+pub fn award(top: Bid, made: Size) -> Award {
+  claim (result.pair == top.seat.pair) == (made >= top.hum.verses)
+  claim result.points > 0
+
+  if made >= top.hum.verses {
+    return Award { pair: top.seat.pair, points: stake(top.hum.verses) }
+  }
+
+  Award { pair: top.seat.pair.other(), points: (top.hum.verses - made) * points_per_missing_verse }
+}
+
+// The points as one pair sees them: negative if they went to the other.
+pub fn Award.gain_for(self, pair: Pair) -> Int {
+  if pair == @pair { @points } else { -@points }
+}
+
+test "a made song wins its stake, and a failed one pays for each missing verse" {
+  top = Bid { seat: :gwen, hum: Hum { verses: 5, tune: :bell }, answering: none }
+  expect award(top, each(5, 6)) == Award { pair: :us, points: 16 }
+  expect award(top, 3) == Award { pair: :rivals, points: 20 }
+  expect award(top, 4).gain_for(:us) == -10
+}
