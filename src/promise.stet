@@ -28,7 +28,7 @@ fn Tunes.resolve(self, hummed: Tune) -> Tune? {
   }
 }
 
-pub fn Group.has(self, card: Card, hummed: Tune) -> Bool {
+fn Group.has(self, card: Card, hummed: Tune) -> Bool {
   claim result == is_in(card, self, hummed)
 
   match (self, card) {
@@ -39,7 +39,7 @@ pub fn Group.has(self, card: Card, hummed: Tune) -> Bool {
   }
 }
 
-pub fn Clause.counts(self, card: Card, hummed: Tune) -> Bool {
+fn Clause.counts(self, card: Card, hummed: Tune) -> Bool {
   @groups.any(group => group.has(card, hummed))
 }
 
@@ -49,6 +49,21 @@ pub fn Promise.is_kept_by(self, hand: [Card], hummed: Tune) -> Bool {
   @ways.any(way => way.all(clause => {
     clause.low <= hand.count(card => clause.counts(card, hummed)) <= clause.high
   }))
+}
+
+// About how many cards the hand is from keeping the promise. It's 0 if the hand keeps it.
+pub fn Promise.distance(self, hand: [Card], hummed: Tune) -> Int {
+  var least = Int.max_value()
+  for way in @ways {
+    least = min(least, way.sum(clause => clause.distance(hand, hummed)))
+  }
+
+  least
+}
+
+fn Clause.distance(self, hand: [Card], hummed: Tune) -> Int {
+  count = hand.count(card => @counts(card, hummed))
+  max(@low - count, 0) + max(count - @high, 0)
 }
 
 // What it means for a hand not to contradict a promise.

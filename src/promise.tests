@@ -47,3 +47,11 @@ test "naming the tunes doesn't change what's promised" (
 test "any text is either read or refused" (text: Text) {
   _ = parse(text) catch _ { nothing }
 }
+
+test "a hand is no distance from a promise exactly when it keeps it" (
+  promise: Promise,
+  any_hand: List<Card>,
+  tune: Tune,
+) {
+  expect (promise.distance(any_hand, tune) == 0) == promise.is_kept_by(any_hand, tune)
+}

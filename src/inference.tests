@@ -1,0 +1,45 @@
+import ./cards { held }
+import ./helpers { hum, make_calls, sorted_ride }
+
+fn keeps(deal: Deal, seat: Seat, promised: Str) -> Bool {
+  promise.parse(promised).is_kept_by(deal.hand(seat), :anvil)
+}
+
+test "imagined deals keep both pairs' promises, with the thinker's own hand and a whole deck" {
+  var ride = sorted_ride("1* = 11+ this", "1* = 9+ this, 0 echoes"), rng = random.new(each(0..5))
+  make_calls(edit ride, "1A 1B")
+  deals = imagine(ride.view(), 10, edit rng)
+  expect deals.size >= 40
+  for deal in deals {
+    expect keeps(deal, :you, "11+ anvil") and keeps(deal, :idris, "9+ bell, 0 echoes")
+    expect deal.hand(:gwen) == ride.deal.hand(:gwen)
+    expect cards.kinds.all(card => held(deal.cards, card) == 4)
+  }
+}
+
+test "the rivals' promises tell you about your partner's hand" {
+  var ride = sorted_ride("", "1D = 4 echoes", opener: :mair), rng = random.new(1)
+  make_calls(edit ride, "1D")
+  expect imagine(ride.view(), 10, edit rng).all(deal => keeps(deal, :gwen, "0 echoes"))
+}
+
+test "imagined hands are about as likely as real ones" {
+  var ride = sorted_ride("1A = 4+ this"), rng = random.new(1)
+  make_calls(edit ride, "1A")
+  imagined = imagine_as_onlooker(ride.view(), 300, edit rng)
+  real =
+    List.filled_by(6000, _ => Deal.shuffled(edit rng)).filter(deal => keeps(deal, :you, "4+ anvil"))
+
+  for (seat, promised) in [(Seat.you, "5+ anvil"), (:gwen, "3+ anvil"), (:you, "1+ echoes")] {
+    imagined_percent = 100 * imagined.count(deal => keeps(deal, seat, promised)) / imagined.size
+    real_percent = 100 * real.count(deal => keeps(deal, seat, promised)) / real.size
+    expect (imagined_percent - real_percent).abs() <= 5
+  }
+}
+
+test "after an impossible bluff, the deals come as close as they can" {
+  var ride = sorted_ride("1A = 9+ echoes"), rng = random.new(1)
+  ride.bluff(hum("1A"))
+  deals = imagine(ride.view(), 5, edit rng)
+  expect deals.size > 0 and deals.all(deal => keeps(deal, :you, "4 echoes"))
+}
