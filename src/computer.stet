@@ -1,0 +1,102 @@
+// How a computer player decides what to hum.
+import random
+import ./auction { Bid, Call, Hum }
+import ./cards { Deal, Tune }
+import ./inference
+import ./promise { is_true_of }
+import ./ride { Ride, View }
+import ./score
+import ./verses
+
+const searches = 20
+const onlooker_searches = 10
+
+// A hum that tells the partner something may lead to a better one. These set how much of the way
+// to the best song it's expected to get the pair, by the bits of news that it carries.
+const most_trust = 0.8
+const bits_for_half_trust = 1.0
+
+// Makes the call for whoever has the turn. `choose` is shown only that seat's view.
+pub fn take_turn(edit ride: Ride, edit rng: random.Rng) -> Call {
+  require not ride.auction.is_over()
+
+  call = choose(ride.view(), edit rng)
+  ride.call(call) catch _ { panic("the computer only chooses calls that are allowed") }
+  call
+}
+
+pub fn choose(view: View, edit rng: random.Rng) -> Call {
+  require not view.auction.is_over()
+  claim view.allows(result)
+  claim if result is :hum(hum) { is_true_of(view.meaning(hum), view.hand, hum.tune) }
+
+  deals = inference.imagine(view, searches, edit rng)
+  onlookers = inference.imagine_as_onlooker(view, onlooker_searches, edit rng)
+  outlooks = deals.map(deal => Tune.all.map(tune => {
+    verses.most_verses(deal.pooled(view.auction.turn), tune)
+  }))
+
+  var best = Call.pass, best_worth = worth_of_passing(view, deals)
+  for hum in auction.ladder {
+    invariant view.allows(best)
+
+    if not view.allows(:hum(hum)) { continue }
+    worth = worth_of_humming(view, hum, outlooks, news(view, hum, onlookers))
+    if worth > best_worth {
+      best = :hum(hum)
+      best_worth = worth
+    }
+  }
+
+  best
+}
+
+// The points to expect if the top hum stands.
+fn worth_of_passing(view: View, deals: [Deal]) -> F64 {
+  top = view.auction.top() else return 0.0
+  mean(deals, deal => {
+    made = verses.most_verses(deal.pooled(top.seat), top.hum.tune)
+    score.award(top, made).gain_for(view.auction.turn.pair)
+  })
+}
+
+// Each outlook has the verses that the pair would make in each tune, in one imagined deal.
+fn worth_of_humming(view: View, hum: Hum, outlooks: [List<Size>], bits: F64) -> F64 {
+  bid = view.bid(hum)
+  if_it_stands = mean(outlooks, outlook => gain(bid, outlook))
+  with_hindsight = mean(outlooks, outlook => best_gain_from(bid, outlook))
+  trust = most_trust * bits / (bits + bits_for_half_trust)
+  if_it_stands + trust * (with_hindsight - if_it_stands)
+}
+
+fn gain(bid: Bid, outlook: [Size]) -> Int {
+  score.award(bid, outlook[Int(bid.hum.tune)]).gain_for(bid.seat.pair)
+}
+
+// The most that the pair could gain by this hum or a higher one, if they saw each other's cards.
+fn best_gain_from(bid: Bid, outlook: [Size]) -> Int {
+  var best = gain(bid, outlook)
+  for tune in Tune.all {
+    level = auction.Level.of(outlook[Int(tune)]) else continue
+    hum = Hum { verses: level, tune }
+    if hum.is_above(bid.hum) { best = max(best, score.stake(level)) }
+  }
+
+  best
+}
+
+// How many bits the hum's promise adds to what's already known of this hand.
+fn news(view: View, hum: Hum, onlookers: [Deal]) -> F64 {
+  promised = view.meaning(hum)
+  keeping = onlookers.count(deal => promised.is_kept_by(deal.hand(view.auction.turn), hum.tune))
+  (F64(onlookers.size + 1) / F64(keeping + 1)).log2()
+}
+
+fn mean<T>(items: [T], value: fn(T) -> Int) -> F64 {
+  F64(items.sum(item => value(item))) / F64(items.size)
+}
+
+// Lets computers make every call that's left.
+pub fn finish(edit ride: Ride, edit rng: random.Rng) {
+  while not ride.auction.is_over() { _ = take_turn(edit ride, edit rng) }
+}
