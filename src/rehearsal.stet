@@ -1,0 +1,71 @@
+// Measuring one book against another, with computers in all four seats. Each deal is played twice,
+// with the pairs changing hands, so that good cards favor neither book.
+import cores
+import random
+import ./cards { Deal, Seat }
+import ./computer
+import ./ride { Books, Ride }
+
+// How one book fared.
+pub data Record { led: Size = 0, made: Size = 0, points: Size = 0 }
+
+pub data Report {
+  rides: Size,
+  ours: Record,
+  theirs: Record,
+  margin: F64,  // our lead in points a ride
+  luck: F64,    // two standard errors of the margin
+}
+
+pub type Deals = Int where it >= 2
+
+pub fn rehearse(books: Books, deals: Deals, seed: Int) -> Report {
+  indexes = List.filled_by(deals, index => index)
+  results = cores.map(indexes, index => play_both_ways(books, random.stream(seed, index), index))
+  leads = results.map(((ours, theirs)) => F64(ours.points - theirs.points) / 2.0)
+  margin = leads.sum() / F64(deals)
+  variance = leads.sum(lead => (lead - margin).powi(2)) / F64(deals - 1)
+  Report {
+    rides: 2 * deals,
+    ours: total(results.map(result => result.0)),
+    theirs: total(results.map(result => result.1)),
+    margin,
+    luck: 2.0 * (variance / F64(deals)).sqrt(),
+  }
+}
+
+fn total(records: [Record]) -> Record {
+  Record {
+    led: records.sum(record => record.led),
+    made: records.sum(record => record.made),
+    points: records.sum(record => record.points),
+  }
+}
+
+// Returns our book's record and theirs.
+fn play_both_ways(books: Books, take rng: random.Rng, index: Size) -> (Record, Record) {
+  deal = Deal.shuffled(edit rng)
+  opener = Seat.all[index % Seat.all.size]
+
+  // Both rides get the same random numbers, so any difference comes from the books.
+  (ours, theirs) = play(Ride(deal, books, opener), copy rng)
+  (theirs_swapped, ours_swapped) =
+    play(Ride(deal, Books { us: books.rivals, rivals: books.us }, opener), rng)
+
+  (total([ours, ours_swapped]), total([theirs, theirs_swapped]))
+}
+
+// Returns the record of the pair in our seats, and that of the pair in the rivals'.
+fn play(take ride: Ride, take rng: random.Rng) -> (Record, Record) {
+  computer.finish(edit ride, edit rng)
+  song = ride.song() else return (Record {}, Record {})
+  is_made = song.award.pair == song.top.seat.pair
+  leaders = Record {
+    led: 1,
+    made: if is_made { 1 } else { 0 },
+    points: if is_made { song.award.points } else { 0 },
+  }
+
+  others = Record { points: if is_made { 0 } else { song.award.points } }
+  if song.top.seat.pair == :us { (leaders, others) } else { (others, leaders) }
+}

@@ -1,0 +1,17 @@
+import ./book
+import ./stock_books
+
+test "a book ties exactly with itself" {
+  report = rehearse(Books { us: stock_books.starter(), rivals: stock_books.starter() }, 8, 1)
+  expect report.rides == 16 and report.ours.led > 0
+  expect report.ours == report.theirs
+  expect report.margin == 0.0 and report.luck == 0.0
+}
+
+test "a book that allows no hum leads no song, and loses" {
+  gagged = book.parse([1, 2, 3, 4, 5, 6, 7, 8].map(level => "{level}* = 5+ echoes").join("\n"))
+  report = rehearse(Books { us: gagged, rivals: stock_books.rivals() }, 30, 1)
+  expect report.ours.led == 0 and report.theirs.made > 0
+  expect report.margin < 0.0
+  expect (report.margin * 60.0 - F64(report.ours.points - report.theirs.points)).abs() < 0.001
+}

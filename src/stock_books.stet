@@ -1,0 +1,28 @@
+// The books that the game comes with.
+import ./book { Book }
+
+// Easy to remember, and easy to improve on.
+const starter_lines = """
+  1* = 4+ this
+  2* = 4+ this
+  3* = 5+ this
+  raise 2* = 3+ this
+  raise 3* = 4+ this
+  """
+
+const rivals_lines = """
+  1* = 4 this/echoes, 7+ this/next/echoes
+  2* = 5 this/echoes, 7+ this/next/echoes
+  3* = 6+ this/echoes, 8+ this/next/echoes
+  open 4* = 7+ this/echoes
+  open 5* = 9+ this/echoes
+  reply 4* = 5+ this/echoes
+  raise 4* = 3+ this/echoes
+  """
+
+pub fn starter() -> Book { read_stock(starter_lines) }
+pub fn rivals() -> Book { read_stock(rivals_lines) }
+
+fn read_stock(lines: Str) -> Book {
+  book.parse(lines) catch _ { panic("a stock book is readable") }
+}
