@@ -36,12 +36,17 @@ pub fn choose(view: View, edit rng: random.Rng) -> Call {
     verses.most_verses(deal.pooled(view.auction.turn), tune)
   }))
 
+  is_partner_on_top = view.auction.top()?.seat == view.auction.turn.partner()
   var best = Call.pass, best_worth = worth_of_passing(view, deals)
   for hum in auction.ladder {
     invariant view.allows(best)
 
     if not view.allows(:hum(hum)) { continue }
     worth = worth_of_humming(view, hum, outlooks, news(view, hum, onlookers))
+
+    // The partner may know more than its hum could say. Without this, two partners would keep
+    // rescuing each other into ever worse songs.
+    if is_partner_on_top and worth < 0.0 { continue }
     if worth > best_worth {
       best = :hum(hum)
       best_worth = worth

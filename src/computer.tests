@@ -49,3 +49,9 @@ test "under any book, the humming ends and every promise is kept" (
       == 0
   }
 }
+
+test "the partner doesn't outbid you with a song that it expects to fail" {
+  var ride = sorted_ride(""), rng = random.new(1)
+  make_calls(edit ride, "7A -")
+  expect choose(ride.view(), edit rng) == :pass
+}

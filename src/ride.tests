@@ -22,7 +22,7 @@ test "the top bidders sing from both their hands" {
   make_calls(edit ride, "1A 6D - - -")
   song = ride.song() else panic("somebody hummed")
   expect song.verses.size == 4
-  expect song.award == Award { pair: :us, points: 20 }
+  expect song.award == Award { pair: :us, points: 30 }
 }
 
 test "there's no song if everyone passes" {

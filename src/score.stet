@@ -2,18 +2,18 @@
 import ./auction { Bid, Hum, Level }
 import ./cards { Pair }
 
-pub const points_per_missing_verse = 10
+pub const points_per_missing_verse = 15
 
 // What a pair wins by making the verses that it claimed. Spare verses add nothing.
 pub table stake(claimed: Level) -> Size {
   1 => 1
   2 => 2
-  3 => 4
-  4 => 8
-  5 => 16
-  6 => 32
-  7 => 64
-  8 => 128
+  3 => 3
+  4 => 6
+  5 => 15
+  6 => 30
+  7 => 60
+  8 => 100
 }
 
 pub data Award { pair: Pair, points: Size }
@@ -36,7 +36,7 @@ pub fn Award.gain_for(self, pair: Pair) -> Int {
 
 test "a made song wins its stake, and a failed one pays for each missing verse" {
   top = Bid { seat: :gwen, hum: Hum { verses: 5, tune: :bell }, answering: none }
-  expect award(top, each(5, 6)) == Award { pair: :us, points: 16 }
-  expect award(top, 3) == Award { pair: :rivals, points: 20 }
-  expect award(top, 4).gain_for(:us) == -10
+  expect award(top, each(5, 6)) == Award { pair: :us, points: 15 }
+  expect award(top, 3) == Award { pair: :rivals, points: 30 }
+  expect award(top, 4).gain_for(:us) == -15
 }
