@@ -43,7 +43,10 @@ pub table Seat | title: Str | pair: Pair {
   mair         | "Mair"     | :rivals
 }
 
-pub type Pair = us | rivals
+pub table Pair | title: Str {
+  us           | "You and Gwen"
+  rivals       | "Idris and Mair"
+}
 
 pub fn Pair.other(self) -> Pair {
   if self == :us { :rivals } else { :us }

@@ -1,0 +1,80 @@
+// What the player is shown during a ride.
+import ./auction { Call }
+import ./cards { Card, Deal, Part, Seat, Tune, held }
+import ./lyrics
+import ./ride { Ride, Song }
+import ./verses
+
+pub fn hand(holding: [Card]) -> Text {
+  var text = "  Your hand  openings  middles  closes  in all\n"
+  for tune in Tune.all {
+    counts = Part.all.map(part => held(holding, :fragment(tune, part)))
+    cells = counts.map(count => (if count == 0 { "." } else { "{count}" }).pad_start(9)).join("")
+    text.add("  {tune.title.pad_end(6)}{cells}{"{counts.sum()}".pad_start(9)}\n")
+  }
+
+  text + "  Echoes{"{held(holding, :echo)}".pad_start(36)}"
+}
+
+// Tells of the call that this seat has just made.
+pub fn call(ride: Ride, seat: Seat, made: Call) -> Text {
+  name = "  {seat.title.pad_end(6)}"
+  if made is :pass { return "{name} pass" }
+  bid = ride.auction.top() else panic("a hum has just been made")
+  "{name} {bid.hum.title().pad_end(9)} promises {ride.books.meaning(bid).text(bid.hum.tune)}"
+}
+
+pub fn surface(ride: Ride) -> Text {
+  sung = if ride.song() is some(song) { singing(song) } else { "Nobody hummed. No song tonight." }
+  "\nDaylight. The cards come out (o is an opening, m a middle, c a close).\n"
+    + "{all_hands(ride.deal)}\n\n{sung}"
+}
+
+fn all_hands(deal: Deal) -> Text {
+  var rows: List<Text> = [row("", Tune.all.map(tune => "{tune.title}") + ["Echoes"])]
+  for seats in [[Seat.you, Seat.gwen], [Seat.idris, Seat.mair]] {
+    for seat in seats {
+      echoes = held(deal.hand(seat), :echo)
+      rows.push(
+        row(seat.title, Tune.all.map(tune => initials(deal.hand(seat), tune)) + ["{echoes}"])
+      )
+    }
+
+    pool = deal.pooled(seats[0])
+    rows.push(row("  verses", Tune.all.map(tune => "{verses.most_verses(pool, tune)}")))
+  }
+
+  rows.join("\n")
+}
+
+fn row(label: Str, cells: [Text]) -> Text {
+  "  {label.pad_end(10)}{cells.map(cell => cell.pad_end(12)).join(" ")}".trim_end()
+}
+
+fn initials(holding: [Card], tune: Tune) -> Text {
+  letters =
+    Part.all.map(part => part.name[..1].repeat(held(holding, :fragment(tune, part)))).join("")
+  if letters.is_empty() { "-" } else { letters }
+}
+
+fn singing(song: Song) -> Text {
+  var text = "{song.top.seat.pair.title} claimed {song.top.hum.title()}, and sing:\n"
+  lines = lyrics.sing(song.verses)
+  for at, verse in song.verses {
+    names = [verse.opening, verse.middle, verse.close].map(card => card_name(card))
+    text.add("  {at + 1}. {lines[at]}\n       ({names.join(", ")})\n")
+  }
+
+  missing = song.top.hum.verses - song.verses.size
+  verdict = if missing > 0 {
+    "The song falters, {missing.with_noun("verse", "verses")} short."
+  } else {
+    "The whole yard joins in!"
+  }
+
+  text + "{verdict} {song.award.pair.title} score {song.award.points}."
+}
+
+fn card_name(card: Card) -> Text {
+  if card is :fragment(tune, part) { "{tune.title} {part.name}" } else { "echo" }
+}

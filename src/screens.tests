@@ -1,0 +1,34 @@
+import ./helpers { make_calls, sorted_ride }
+
+test "a hand is shown by tune and part" {
+  expect hand(sorted_ride("").deal.hand(:mair)) == """
+      Your hand  openings  middles  closes  in all
+      Anvil         .        .        .        0
+      Bell          .        .        .        0
+      Canary        .        .        .        0
+      Drift         1        4        4        9
+      Echoes                                   4
+    """
+}
+
+test "a hum is shown with what it promises" {
+  var ride = sorted_ride("1* = 4+ this")
+  make_calls(edit ride, "1A")
+  expect call(ride, :you, :hum(helpers.hum("1A"))) == "  You    1 Anvil   promises 4+ Anvil"
+}
+
+test "the surface shows every hand, each verse and who scores" {
+  var ride = sorted_ride("")
+  make_calls(edit ride, "2A - - -")
+  shown = surface(ride)
+  expect shown.contains("  Gwen      -            -            oommmmcccc   ooo          0\n")
+  expect shown.contains("  4. When the sparks fly up, and the steel runs red, let the owners wait.")
+  expect shown.contains("(Anvil opening, Anvil middle, Anvil close)")
+  expect shown.ends_with("The whole yard joins in! You and Gwen score 2.")
+}
+
+test "a failed song scores for the other pair" {
+  var ride = sorted_ride("")
+  make_calls(edit ride, "5A - - -")
+  expect surface(ride).ends_with("The song falters, 1 verse short. Idris and Mair score 15.")
+}
