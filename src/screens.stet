@@ -2,7 +2,8 @@
 import ./auction { Call }
 import ./cards { Card, Deal, Part, Seat, Tune, held }
 import ./lyrics
-import ./ride { Ride, Song }
+import ./promise
+import ./ride { Ride, Song, View }
 import ./verses
 
 pub fn hand(holding: [Card]) -> Text {
@@ -22,6 +23,25 @@ pub fn call(ride: Ride, seat: Seat, made: Call) -> Text {
   if made is :pass { return "{name} pass" }
   bid = ride.auction.top() else panic("a hum has just been made")
   "{name} {bid.hum.title().pad_end(9)} promises {ride.books.meaning(bid).text(bid.hum.tune)}"
+}
+
+// The lowest hums that are still open and whose promises the hand keeps.
+pub fn fitting_hums(view: View, most: Size) -> Text {
+  fitting = view.auction.open_hums().filter(hum => view.is_honest(hum))
+  if fitting.is_empty() { return "    No hum that's left fits your hand." }
+  telling = fitting.filter(hum => view.meaning(hum) != promise.nothing)
+  empty = fitting.filter(hum => view.meaning(hum) == promise.nothing)
+  var lines = telling.first_items(most).map(hum => {
+    "    {hum.code()} would promise {view.meaning(hum).text(hum.tune)}"
+  })
+
+  if telling.size > most { lines.push("    (type hums for {telling.size - most} more)") }
+  if not empty.is_empty() {
+    codes = empty.first_items(most).map(hum => hum.code()).join(" ")
+    lines.push("    Promising nothing: {codes}{if empty.size > most { " ..." } else { "" }}")
+  }
+
+  lines.join("\n")
 }
 
 pub fn surface(ride: Ride) -> Text {

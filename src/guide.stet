@@ -1,0 +1,47 @@
+// The game's explanations of itself.
+import ./auction
+import ./score
+
+pub const welcome = """
+  HUMMING IN THE CAGE
+
+  The shift is over. You and Gwen ride up with Idris and Mair, and both pairs
+  want to lead the evening song. No talking in the cage: you can only hum.
+  New here? Type rules. For the commands, type help.
+  """
+
+pub fn rules() -> Text {
+  stakes = auction.ladder
+    .filter(hum => hum.tune == :anvil)
+    .map(hum => "{hum.verses}: {score.stake(hum.verses)}")
+    .join("   ")
+  """
+    THE CARDS  There are four tunes: Anvil, Bell, Canary and Drift. Each has four
+      openings, four middles and four closes. With four echoes that makes 52
+      cards, and each miner holds 13.
+    A VERSE  is an opening, a middle and a close of the song's tune. An echo stands
+      for any card. Each verse may also borrow one card from the next tune: Anvil
+      from Bell, Bell from Canary, Canary from Drift, and Drift from Anvil.
+    A HUM  such as 4B claims that your pair's 26 cards make 4 verses of Bell. It
+      has to be higher than the last: 1A 1B 1C 1D 2A and so on, up to 8D. When the
+      other three pass, the top hum stands.
+    AT THE SURFACE  that pair is credited with the most verses that its cards can
+      make. If that's enough, it wins the stake for what it claimed:
+      {stakes}
+      If not, the other pair scores {score.points_per_missing_verse} for each missing verse. Six rides make a week.
+    MEANINGS  A pair's best tune usually makes 4 or 5 verses, so the low hums are
+      your only room to find it. Your book says what each hum promises about the
+      hand. Gwen never breaks a promise, and everyone can read both books.
+    """
+}
+
+pub const help = """
+  In the cage
+    2B, 2 Bell     hum                      pass       stay silent this turn
+    bluff 2B       hum against your book    hums       what your hand can hum
+    hand           see your cards again
+  At the pit bottom
+    ride           deal, and start up (or just press Enter)
+  At any time
+    rules, help, quit
+  """
