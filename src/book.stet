@@ -113,6 +113,9 @@ pub fn Occasion.text(self) -> Text {
 
 pub fn Line.text(self) -> Text { "{@occasion.text()} = {@promise.text()}" }
 
+// Writes the book as `parse` reads it.
+pub fn Book.text(self) -> Text { @lines.map(line => "  {line.text()}").join("\n") }
+
 pub fn parse(text: Str) -> Book {
   var book = Book()
   for line in text.lines() { _ = book.define(parse_line(line)) }

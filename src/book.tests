@@ -46,5 +46,5 @@ test "a line that can't be read is refused" {
 test "a book reads back as it was written" (lines: List<Line>) {
   var book = Book()
   for line in lines { _ = book.define(line) }
-  expect parse(book.lines.map(line => line.text()).join("\n")) == book
+  expect parse(book.text()) == book
 }

@@ -1,17 +1,36 @@
 // The lines that the player can type.
 import ./auction { Call, Hum }
+import ./book { Line, Occasion }
 import ./promise { Unreadable }
 
-pub type Command = blank | help | rules | quit | ride | hand | hums | call(Call) | bluff(Hum)
+pub type Command =
+  | blank
+  | help
+  | rules
+  | meanings
+  | quit
+  | ride
+  | hand
+  | hums
+  | call(Call)
+  | bluff(Hum)
+  | book
+  | rivals
+  | change(Change)
+
+// A change to the player's book.
+pub type Change = define(Line) | forget(Occasion) | clear | starter
 
 pub fn parse(line: Str) -> Command {
   if auction.parse_hum(line.trim()) is some(hum) { return :call(:hum(hum)) }
+  if line.has('=') { return :change(:define(book.parse_line(line))) }
   words = line.lower_ascii().words().map(word => "{word}")
   rest = words.last_items(max(words.size - 1, 0)).join(" ")
   match words {
     [] => :blank
     ["help" | "?"] => :help
     ["rules"] => :rules
+    ["meanings"] => :meanings
     ["quit"] => :quit
     ["ride"] => :ride
     ["hand"] => :hand
@@ -19,6 +38,11 @@ pub fn parse(line: Str) -> Command {
     ["pass" | "p"] => :call(:pass)
     ["hum", ..] => :call(:hum(parse_hum(rest)))
     ["bluff", ..] => :bluff(parse_hum(rest))
+    ["book"] => :book
+    ["rivals"] => :rivals
+    ["forget", ..] => :change(:forget(book.parse_occasion(rest)))
+    ["clear"] => :change(:clear)
+    ["starter"] => :change(:starter)
     else => fail Unreadable { message: "I didn't catch that. Type help for the commands." }
   }
 }

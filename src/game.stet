@@ -1,8 +1,9 @@
 // A sitting of the game: it takes the player's commands, and answers each with lines to print.
 import random
-import ./auction { Call }
+import ./auction
+import ./book { Book }
 import ./cards { Deal, Seat }
-import ./command { Command }
+import ./command { Change, Command }
 import ./computer
 import ./guide
 import ./ride { Books, Ride }
@@ -32,7 +33,7 @@ fn Game.day(self) -> Str { days[@rides_done % days.size] }
 
 // What the game is waiting for.
 pub fn Game.prompt(self) -> Text {
-  cage = @cage else return "\n{@day()}, at the pit bottom. Type ride, or help."
+  cage = @cage else return "\n{@day()}, at the pit bottom. Change your book, or type ride."
   above = if cage.ride.auction.top() is some(top) { " above {top.hum.code()}" } else { "" }
   "Your turn: hum{above}, or pass.\n{screens.fitting_hums(cage.ride.view(), hums_in_a_prompt)}"
 }
@@ -41,15 +42,52 @@ pub fn Game.respond(edit self, typed: Command) -> Text {
   match typed {
     :help => guide.help
     :rules => guide.rules()
-    :quit => "Good night."
+    :meanings => guide.meanings
+    :book => listing("Your book", @books.us)
+    :rivals => listing("Idris and Mair's book", @books.rivals)
+    :quit => @farewell()
     else => if @cage is none { @at_pit_bottom(typed) } else { @in_cage(typed) }
   }
+}
+
+fn listing(title: Str, shown: Book) -> Text {
+  if shown.lines.is_empty() { return "{title} is empty, so no hum promises anything." }
+  "{title} (a later line wins over an earlier one):\n{shown.text()}"
+}
+
+fn Game.farewell(self) -> Text {
+  if @books.us == stock_books.starter() { return "Good night." }
+  lines = "  clear\n{@books.us.text()}".trim_end()
+  "To use your book again, paste these lines in next time:\n{lines}\nGood night."
 }
 
 fn Game.at_pit_bottom(edit self, typed: Command) -> Text {
   match typed {
     :ride | :blank => @start_ride()
+    :change(change) => change_book(edit @books.us, change)
     else => "The cards haven't been dealt yet. Type ride."
+  }
+}
+
+fn change_book(edit ours: Book, change: Change) -> Text {
+  match change {
+    :define(line) => {
+      replaced = ours.define(line)
+      "Written: {line.text()}" + replaced.map(gone => "\n  in place of: {gone.text()}").join("")
+    }
+    :forget(occasion) => if ours.forget(occasion) {
+      "Forgotten: {occasion.text()}"
+    } else {
+      "Your book has no line for {occasion.text()}. Type book to see it."
+    }
+    :clear => {
+      ours = Book()
+      "Your book is empty now."
+    }
+    :starter => {
+      ours = stock_books.starter()
+      listing("Back to the first book", ours)
+    }
   }
 }
 
@@ -72,6 +110,8 @@ fn Game.in_cage(edit self, typed: Command) -> Text {
       cage.ride.bluff(hum) catch refusal { return explain(refusal) }
       @carry_on(screens.call(cage.ride, :you, :hum(hum)))
     }
+    :change(_) =>
+      "The books were published when the cage left. You can write again after this ride."
     else => @prompt()
   }
 }

@@ -56,3 +56,45 @@ test "after any commands, the game is at the pit bottom or waiting for the playe
     }
   }
 }
+
+test "a meaning that's written at the pit bottom is published on the next ride" {
+  var game = Game(1)
+  expect say(edit game, "1* = 0+ ECHO") == "Written: 1* = 0+ echoes\n  in place of: 1* = 4+ this"
+  _ = say(edit game, "ride")
+  expect say(edit game, "1A").starts_with("  You    1 Anvil   promises 0+ echoes\n")
+}
+
+test "the book can't be changed once the cards are seen" {
+  var game = Game(1)
+  _ = say(edit game, "ride")
+  expect say(edit game, each("1A = 1 this", "forget 1*", "clear", "starter"))
+    .starts_with("The books were published")
+  expect game.books.us == stock_books.starter()
+}
+
+test "lines can be forgotten, cleared and restored" {
+  var game = Game(1)
+  expect say(edit game, "forget raise 2*") == "Forgotten: raise 2*"
+  expect say(edit game, "forget raise 2*").starts_with("Your book has no line")
+  expect not say(edit game, "book").contains("raise 2*")
+  _ = say(edit game, "clear")
+  expect say(edit game, "book").starts_with("Your book is empty")
+  _ = say(edit game, "starter")
+  expect say(edit game, "quit") == "Good night."
+}
+
+test "the lines that are printed on quitting bring the book back" (changes: List<Change>) {
+  var game = Game(1), next_time = Game(2)
+  for change in changes { _ = game.respond(:change(change)) }
+  for line in say(edit game, "quit").lines() {
+    if line.starts_with("  ") { _ = say(edit next_time, line) }
+  }
+
+  expect next_time.books == game.books
+}
+
+test "the guide's example meanings can be typed in" {
+  var game = Game(1)
+  examples = guide.meanings.lines()[1..5].map(line => say(edit game, line))
+  expect examples.all(answer => answer.starts_with("Written: "))
+}

@@ -32,8 +32,29 @@ pub fn rules() -> Text {
     MEANINGS  A pair's best tune usually makes 4 or 5 verses, so the low hums are
       your only room to find it. Your book says what each hum promises about the
       hand. Gwen never breaks a promise, and everyone can read both books.
+      To learn to write your own, type meanings.
     """
 }
+
+pub const meanings = """
+  A line of your book is: WHEN HUM = PROMISE. For example:
+    1D = 2+ echoes
+    open 1* = 4+ this
+    raise 3* = 5+ this/echoes, 1+ this closes
+    after 1D 2A = 0 echoes or 6+ Anvil
+  HUM  is one hum, such as 2B, or 2* for all four at that level.
+  WHEN  can be left out, and then the line always applies. Or it's one of:
+    open        your partner hasn't hummed yet
+    reply       your partner has hummed
+    raise       your partner's last hum was in this same tune
+    after 1D    your partner's last hum was 1D (or with 1*, any at that level)
+  PROMISE  counts cards: 3 is exactly three, 3+ at least three, 1-3 a range. Count
+    a tune (Bell), a part (closes), both (Bell closes), echoes, or all fragments.
+    "this" is the tune that's hummed, and "next" is the one it borrows from.
+    A slash counts several sorts together, a comma means and, and "or" gives
+    another way to keep the promise. An echo is in no tune and no part.
+  Where lines overlap, the later one wins. Any other hum promises nothing.
+  """
 
 pub const help = """
   In the cage
@@ -42,6 +63,9 @@ pub const help = """
     hand           see your cards again
   At the pit bottom
     ride           deal, and start up (or just press Enter)
+    2B = 4+ Bell   write a meaning          forget 2B  take that line out
+    clear          empty your book          starter    go back to the first book
   At any time
-    rules, help, quit
+    book           your meanings            rivals     Idris and Mair's
+    meanings       how to write them        rules, help, quit
   """
