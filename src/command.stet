@@ -16,6 +16,7 @@ pub type Command =
   | bluff(Hum)
   | book
   | rivals
+  | rehearse
   | change(Change)
 
 // A change to the player's book.
@@ -40,6 +41,7 @@ pub fn parse(line: Str) -> Command {
     ["bluff", ..] => :bluff(parse_hum(rest))
     ["book"] => :book
     ["rivals"] => :rivals
+    ["rehearse"] => :rehearse
     ["forget", ..] => :change(:forget(book.parse_occasion(rest)))
     ["clear"] => :change(:clear)
     ["starter"] => :change(:starter)

@@ -6,6 +6,7 @@ import ./cards { Deal, Seat }
 import ./command { Change, Command }
 import ./computer
 import ./guide
+import ./rehearsal
 import ./ride { Books, Ride }
 import ./screens
 import ./stock_books
@@ -13,12 +14,16 @@ import ./stock_books
 const days = ["Monday", "Tuesday", "Wednesday", "Thursday", "Friday", "Saturday"]
 const hums_in_a_prompt = 5
 
+// Every rehearsal has the same deals, so that two drafts of a book can be compared.
+const rehearsal_seed = -1
+
 // A ride that's waiting for the player's call, and the random numbers for its computer players.
 type Cage { ride: Ride, rng: random.Rng }
 
 pub type Game {
   seed: Int,
   books: Books,
+  rehearsal_deals: rehearsal.Deals = 2000,
   cage: Cage? = none,  // none at the pit bottom
   rides_done: Size = 0,
   our_points: Size = 0,  // this week
@@ -64,6 +69,7 @@ fn Game.farewell(self) -> Text {
 fn Game.at_pit_bottom(edit self, typed: Command) -> Text {
   match typed {
     :ride | :blank => @start_ride()
+    :rehearse => screens.report(rehearsal.rehearse(@books, @rehearsal_deals, rehearsal_seed))
     :change(change) => change_book(edit @books.us, change)
     else => "The cards haven't been dealt yet. Type ride."
   }
@@ -112,6 +118,7 @@ fn Game.in_cage(edit self, typed: Command) -> Text {
     }
     :change(_) =>
       "The books were published when the cage left. You can write again after this ride."
+    :rehearse => "There's no room to rehearse in the cage. Try after this ride."
     else => @prompt()
   }
 }

@@ -54,6 +54,7 @@ pub const meanings = """
     A slash counts several sorts together, a comma means and, and "or" gives
     another way to keep the promise. An echo is in no tune and no part.
   Where lines overlap, the later one wins. Any other hum promises nothing.
+  Type rehearse to see how well your book does.
   """
 
 pub const help = """
@@ -65,6 +66,7 @@ pub const help = """
     ride           deal, and start up (or just press Enter)
     2B = 4+ Bell   write a meaning          forget 2B  take that line out
     clear          empty your book          starter    go back to the first book
+    rehearse       try your book against the rivals', over thousands of rides
   At any time
     book           your meanings            rivals     Idris and Mair's
     meanings       how to write them        rules, help, quit

@@ -1,8 +1,9 @@
-// What the player is shown during a ride.
+// What the player is shown of rides and rehearsals.
 import ./auction { Call }
 import ./cards { Card, Deal, Part, Seat, Tune, held }
 import ./lyrics
 import ./promise
+import ./rehearsal { Record, Report }
 import ./ride { Ride, Song, View }
 import ./verses
 
@@ -97,4 +98,28 @@ fn singing(song: Song) -> Text {
 
 fn card_name(card: Card) -> Text {
   if card is :fragment(tune, part) { "{tune.title} {part.name}" } else { "echo" }
+}
+
+pub fn report(rehearsed: Report) -> Text {
+  gap =
+    "{rehearsed.margin.abs().to_fixed(2)} points a ride, give or take {rehearsed.luck.to_fixed(2)}"
+  verdict = if rehearsed.margin.abs() <= rehearsed.luck {
+    "Too close to call: the gap is {gap}."
+  } else if rehearsed.margin > 0.0 {
+    "Your book is ahead by {gap}."
+  } else {
+    "Your book is behind by {gap}."
+  }
+
+  [
+    "Stand-ins rode {rehearsed.rides.with_commas()} times, and each book got the same cards.",
+    row("", ["songs led", "songs made", "points"]),
+    record_row("Yours", rehearsed.ours),
+    record_row("Theirs", rehearsed.theirs),
+    verdict,
+  ].join("\n")
+}
+
+fn record_row(label: Str, record: Record) -> Text {
+  row(label, [record.led, record.made, record.points].map(count => count.with_commas()))
 }

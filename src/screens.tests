@@ -32,3 +32,10 @@ test "a failed song scores for the other pair" {
   make_calls(edit ride, "5A - - -")
   expect surface(ride).ends_with("The song falters, 1 verse short. Idris and Mair score 15.")
 }
+
+test "a rehearsal names a winner only if the gap is more than luck" {
+  even = Report { rides: 4, ours: Record {}, theirs: Record {}, margin: -0.2, luck: 0.3 }
+  expect report(even).contains("Too close to call")
+  expect report(Report { ..even, margin: 0.5 }).contains("ahead by 0.50")
+  expect report(Report { ..even, margin: -0.5 }).contains("behind by 0.50")
+}

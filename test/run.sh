@@ -18,3 +18,7 @@ test "$(tail -n 1 out)" = 'Good night.'
 code=0
 "$PROGRAM" --seed many 2> err || code=$?
 test "$code" = 2
+
+# Meanings matter: a book with none loses a full rehearsal.
+printf 'clear\nrehearse\n' | "$PROGRAM" > out
+grep -q 'Your book is behind' out
