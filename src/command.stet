@@ -12,6 +12,7 @@ pub type Command =
   | ride
   | hand
   | hums
+  | think
   | call(Call)
   | bluff(Hum)
   | book
@@ -36,6 +37,7 @@ pub fn parse(line: Str) -> Command {
     ["ride"] => :ride
     ["hand"] => :hand
     ["hums"] => :hums
+    ["think"] => :think
     ["pass" | "p"] => :call(:pass)
     ["hum", ..] => :call(:hum(parse_hum(rest)))
     ["bluff", ..] => :bluff(parse_hum(rest))

@@ -6,6 +6,7 @@ import ./cards { Deal, Seat }
 import ./command { Change, Command }
 import ./computer
 import ./guide
+import ./odds
 import ./rehearsal
 import ./ride { Books, Ride }
 import ./screens
@@ -102,6 +103,7 @@ fn Game.in_cage(edit self, typed: Command) -> Text {
   match typed {
     :hand => screens.hand(cage.ride.deal.hand(:you))
     :hums => screens.fitting_hums(cage.ride.view(), auction.ladder.size)
+    :think => odds.think(cage.ride.view())
     :call(call) => {
       cage.ride.call(call) catch e {
         return match e {

@@ -61,7 +61,7 @@ pub const help = """
   In the cage
     2B, 2 Bell     hum                      pass       stay silent this turn
     bluff 2B       hum against your book    hums       what your hand can hum
-    hand           see your cards again
+    hand           see your cards again     think      the odds, from the hums so far
   At the pit bottom
     ride           deal, and start up (or just press Enter)
     2B = 4+ Bell   write a meaning          forget 2B  take that line out

@@ -1,0 +1,10 @@
+import ./helpers { make_calls, sorted_ride }
+
+test "the odds follow from the partner's promise" {
+  var ride = sorted_ride("5C = 10 canary, 3 drift", opener: :gwen)
+  make_calls(edit ride, "5C -")
+  shown = think(ride.view())
+  expect shown.contains("  Anvil    0.0       100%  100%    0%    0%\n")
+  expect shown.contains("  Canary  10.0 ") and shown.contains("  Echoes   0.0\n")
+  expect shown.ends_with("the chance that 5 Canary is made is 0%.")
+}
