@@ -66,7 +66,7 @@ pub const help = """
     ride           deal, and start up (or just press Enter)
     2B = 4+ Bell   write a meaning          forget 2B  take that line out
     clear          empty your book          starter    go back to the first book
-    rehearse       try your book against the rivals', over thousands of rides
+    rehearse       try your book against the rivals', which takes some seconds
   At any time
     book           your meanings            rivals     Idris and Mair's
     meanings       how to write them        rules, help, quit

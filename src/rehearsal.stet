@@ -21,7 +21,7 @@ pub type Deals = Int where it >= 2
 
 pub fn rehearse(books: Books, deals: Deals, seed: Int) -> Report {
   indexes = List.filled_by(deals, index => index)
-  results = cores.map(indexes, index => play_both_ways(books, random.stream(seed, index), index))
+  results = cores.map(indexes, index => play_both_ways(books, seed, index))
   leads = results.map(((ours, theirs)) => F64(ours.points - theirs.points) / 2.0)
   margin = leads.sum() / F64(deals)
   variance = leads.sum(lead => (lead - margin).powi(2)) / F64(deals - 1)
@@ -43,12 +43,13 @@ fn total(records: [Record]) -> Record {
 }
 
 // Returns our book's record and theirs.
-fn play_both_ways(books: Books, take rng: random.Rng, index: Size) -> (Record, Record) {
+fn play_both_ways(books: Books, seed: Int, index: Size) -> (Record, Record) {
+  var rng = random.stream(seed, index)
   deal = Deal.shuffled(edit rng)
   opener = Seat.all[index % Seat.all.size]
 
   // Both rides get the same random numbers, so any difference comes from the books.
-  (ours, theirs) = play(Ride(deal, books, opener), copy rng)
+  (ours, theirs) = play(Ride(deal, books, opener), rng)
   (theirs_swapped, ours_swapped) =
     play(Ride(deal, Books { us: books.rivals, rivals: books.us }, opener), rng)
 
@@ -56,7 +57,8 @@ fn play_both_ways(books: Books, take rng: random.Rng, index: Size) -> (Record, R
 }
 
 // Returns the record of the pair in our seats, and that of the pair in the rivals'.
-fn play(take ride: Ride, take rng: random.Rng) -> (Record, Record) {
+fn play(take ride: Ride, starting_rng: random.Rng) -> (Record, Record) {
+  var rng = copy starting_rng
   computer.finish(edit ride, edit rng)
   song = ride.song() else return (Record {}, Record {})
   is_made = song.award.pair == song.top.seat.pair
