@@ -11,3 +11,14 @@
 4. We win the song exactly when we make the verses that we claimed.
 5. Computer players never see my cards, or each other's. They go by their own hand, the hums and the two published books.
 6. A hum means what its book said when the cards were dealt.
+
+## Other rules
+- The book can be changed or rehearsed only at the pit bottom, before the cards are seen.
+- A pass promises nothing, and computer players infer nothing from it, or from a hum's height.
+- A new line removes each earlier line that it wholly covers, and says which.
+- Computer players believe a bluff. If no deal that they find fits every promise, they go by those that come closest.
+- A computer player never outbids its own partner with a hum that it expects to lose points.
+- You open on the first ride, and the opener then moves round by one seat each ride. If all four pass, nobody scores, and the ride still counts.
+- After Saturday the scores start again, and the book is kept. The end of input is the same as `quit`.
+- Every rehearsal uses the same deals, each played from both sides, whatever the seed.
+- An echo counts only as `echoes` in a promise, never toward a tune or a part.
