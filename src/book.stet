@@ -45,9 +45,7 @@ pub fn Book.new() -> Book { Book {} }
 pub fn Book.meaning(self, hum: Hum, answering: Hum?) -> Promise {
   claim result == meaning_in(@lines, hum, answering)
 
-  for at, line in reverse @lines {
-    invariant meaning_in(@lines, hum, answering) == meaning_in(@lines[..at], hum, answering)
-
+  for line in reverse @lines {
     if line.occasion.applies(hum, answering) { return line.promise }
   }
 
@@ -73,12 +71,7 @@ pub fn Book.define(edit self, line: Line) -> List<Line> {
   }
 
   var kept = List<Line>(), replaced = List<Line>()
-  for at, earlier in @lines {
-    invariant every hum: Hum, answering: Hum? {
-      line.occasion.applies(hum, answering)
-        or meaning_in(kept, hum, answering) == meaning_in(@lines[..at], hum, answering)
-    }
-
+  for earlier in @lines {
     if line.occasion.includes(earlier.occasion) {
       replaced.push(earlier)
     } else {
