@@ -11,6 +11,9 @@ pub table Tune | title: Str | letter: Str {
 
 // The tune that a song in this one may borrow from.
 pub fn Tune.next(self) -> Tune {
+  // It's one step up in pitch, and the highest borrows from the lowest.
+  claim Int(result) == (Int(self) + 1) % 4
+
   match self {
     :anvil => :bell
     :bell => :canary
@@ -33,7 +36,11 @@ fn list_kinds() -> List<Card> {
   Tune.all.flat_map(tune => Part.all.map(part => Card.fragment(tune, part))) + [Card.echo]
 }
 
-pub fn held(cards: [Card], card: Card) -> Size { cards.count(each => each == card) }
+pub fn held(cards: [Card], card: Card) -> Size {
+  claim result == cards.filter(each => each == card).size
+
+  cards.count(each => each == card)
+}
 
 // Listed in the order of play. Partners stand opposite each other.
 pub table Seat | title: Str | pair: Pair {
@@ -53,6 +60,8 @@ pub fn Pair.other(self) -> Pair {
 }
 
 pub fn Seat.next(self) -> Seat {
+  claim Int(result) == (Int(self) + 1) % 4 and result.pair != @pair
+
   match self {
     :you => :idris
     :idris => :gwen
@@ -84,3 +93,9 @@ pub fn Deal.hand(self, seat: Seat) -> [Card] {
 
 // The cards of this seat and its partner, together.
 pub fn Deal.pooled(self, seat: Seat) -> List<Card> { @hand(seat) + @hand(seat.partner()) }
+
+// No card is in two hands, and none is left out.
+pub proof fn hands_share_out_the_deal(deal: Deal) {
+  claim deal.hand(:you) + deal.hand(:idris) + deal.hand(:gwen) + deal.hand(:mair) == deal.cards
+  claim every seat: Seat { deal.hand(seat).size == 13 }
+}

@@ -1,5 +1,6 @@
 import random
 import ./cards { Deal }
+import ./plain_rules { lender, most_by_search, without }
 
 fn run_of(tune: Tune) -> List<Card> { Part.all.map(part => Card.fragment(tune, part)) }
 
@@ -19,32 +20,15 @@ test "a verse borrows once, and only from the next tune" {
   expect most_verses(start + [Card.fragment(:canary, :close)], :canary) == 0
 }
 
+test "every tune borrows from its own lender, and from no other" {
+  (tune, other, part) = (each(Tune.all), each(Tune.all), each(Part.all))
+  pool = Part.all.map(its => Card.fragment(if its == part { other } else { tune }, its))
+  expect most_verses(pool, tune) == if other == tune or other == lender(tune) { 1 } else { 0 }
+}
+
 test "a whole verse is broken up if that makes two" {
   pool = run_of(:anvil) + run_of(:bell) + [Card.echo]
   expect most_verses(pool, :anvil) == 2
-}
-
-// Tries every way to take one verse out of the pool, and then the same with what's left.
-fn most_by_search(pool: [Card], tune: Tune) -> Int {
-  var most = 0
-  for opening in [Card.fragment(tune, :opening), Card.fragment(tune.next(), :opening), Card.echo] {
-    for middle in [Card.fragment(tune, :middle), Card.fragment(tune.next(), :middle), Card.echo] {
-      for close in [Card.fragment(tune, :close), Card.fragment(tune.next(), :close), Card.echo] {
-        verse = [opening, middle, close]
-        if verse.count(card => card is :fragment(from, _) and from != tune) > 1 { continue }
-        rest = without(pool, verse) else continue
-        most = max(most, 1 + most_by_search(rest, tune))
-      }
-    }
-  }
-
-  most
-}
-
-fn without(pool: [Card], taken: [Card]) -> List<Card>? {
-  var rest = copy pool
-  for card in taken { _ = rest.remove(try rest.find(card)) }
-  rest
 }
 
 test "the song is as long as a search finds, and is made of cards that are held" (
@@ -52,7 +36,7 @@ test "the song is as long as a search finds, and is made of cards that are held"
   tune: Tune,
 ) {
   var rng = random.new(seed)
-  pool = Deal.shuffled(edit rng).cards.first_items(20).map(card => card)
+  pool = Deal.shuffled(edit rng).cards.first_items(26).map(card => card)
   song = assemble(pool, tune)
   expect song.size == most_by_search(pool, tune)
   expect without(pool, song.flat_map(verse => [verse.opening, verse.middle, verse.close]))
