@@ -7,7 +7,12 @@ pub type Level = Int where 1 <= it <= 8
 // A claim that the pair can make this many verses of this tune.
 pub data Hum { verses: Level, tune: Tune }
 
+// Where the hum stands, from 0 for 1A to 31 for 8D.
+spec fn rung(hum: Hum) -> Int { 4 * (hum.verses - 1) + Int(hum.tune) }
+
 pub fn Hum.is_above(self, other: Hum) -> Bool {
+  claim result == (rung(self) > rung(other))
+
   @verses > other.verses or (@verses == other.verses and Int(@tune) > Int(other.tune))
 }
 
@@ -55,13 +60,15 @@ pub type Auction {
 pub type Refusal = over | too_low(Hum)
 
 pub fn Auction.new(opener: Seat) -> Auction {
-  claim result.bids == []
+  claim result.bids == [] and result.passes == 0 and result.turn == opener
 
   Auction { turn: opener }
 }
 
 // The humming ends once everyone else has passed up the chance to beat the top hum.
 pub fn Auction.is_over(self) -> Bool {
+  claim result == (@passes >= 4 or (@passes == 3 and @bids.size > 0))
+
   @passes >= if @bids.is_empty() { 4 } else { 3 }
 }
 
@@ -69,10 +76,23 @@ pub fn Auction.top(self) -> Bid? { @bids.last() }
 
 // The hum that whoever has the turn would be answering.
 pub fn Auction.partners_hum(self) -> Hum? {
+  claim result == last_hum_by(@bids, @turn.partner())
+
   @bids.last_where(bid => bid.seat == @turn.partner())?.hum
 }
 
+spec fn last_hum_by(bids: [Bid], seat: Seat) -> Hum? {
+  last = bids.last() else return none
+  if last.seat == seat { last.hum } else { last_hum_by(bids[..bids.size - 1], seat) }
+}
+
 pub fn Auction.refusal(self, call: Call) -> Refusal? {
+  // Until the humming ends, a pass is accepted, and so is every hum that's high enough.
+  claim (result == :over) == @is_over()
+  claim if not @is_over() {
+    (result is none) == (call is not :hum(hum) or rung(hum) > top_rung(self))
+  }
+
   if @is_over() { return :over }
   if call is :hum(hum) and @top() is some(top) and not hum.is_above(top.hum) {
     return :too_low(top.hum)
@@ -80,6 +100,13 @@ pub fn Auction.refusal(self, call: Call) -> Refusal? {
 
   none
 }
+
+spec fn top_rung(auction: Auction) -> Int {
+  if auction.bids.last() is some(top) { rung(top.hum) } else { -1 }
+}
+
+// No more than this many calls can still be made.
+spec fn calls_left(auction: Auction) -> Int { 4 * (32 - top_rung(auction)) - auction.passes }
 
 // The hums that are still open, from the lowest.
 pub fn Auction.open_hums(self) -> List<Hum> { ladder.filter(hum => @refusal(:hum(hum)) is none) }
@@ -93,6 +120,13 @@ pub fn Auction.call(edit self, call: Call) {
   } else {
     @bids == old @bids
   }
+
+  claim if succeeds {
+    @passes == if call is :pass { old @passes + 1 } else { 0 }
+  }
+
+  // The humming can't go on for ever.
+  claim if succeeds { 0 <= calls_left(self) < calls_left(old self) }
 
   if @refusal(call) is some(reason) { fail reason }
   if call is :hum(hum) {

@@ -36,3 +36,9 @@ test "a hum answers the partner's last one, whatever came between" {
   expect after("1A 1B 1C").partners_hum() == hum("1B")
   expect after("1A").partners_hum() is none
 }
+
+test "the ladder has every hum, from the lowest" {
+  expect ladder.map(step => step.code()).join(" ")
+    == "1A 1B 1C 1D 2A 2B 2C 2D 3A 3B 3C 3D 4A 4B 4C 4D "
+      + "5A 5B 5C 5D 6A 6B 6C 6D 7A 7B 7C 7D 8A 8B 8C 8D"
+}
