@@ -111,19 +111,22 @@ spec fn calls_left(auction: Auction) -> Int { 4 * (32 - top_rung(auction)) - auc
 // The hums that are still open, from the lowest.
 pub fn Auction.open_hums(self) -> List<Hum> { ladder.filter(hum => @refusal(:hum(hum)) is none) }
 
+// The call has been made by whoever had the turn, and nothing else has happened.
+pub spec fn is_after(now: Auction, before: Auction, call: Call) -> Bool {
+  now.turn == before.turn.next()
+    and if call is :hum(hum) {
+      now.passes == 0
+        and now.bids
+          == before.bids + [Bid { seat: before.turn, hum, answering: before.partners_hum() }]
+    } else {
+      now.passes == before.passes + 1 and now.bids == before.bids
+    }
+}
+
 // Makes a call for whoever has the turn.
 pub fn Auction.call(edit self, call: Call) {
   claim fails == ((old self).refusal(call) is not none)
-  claim if fails { self == old self } else { @turn == (old @turn).next() }
-  claim if succeeds and call is :hum(hum) {
-    @bids == old @bids + [Bid { seat: old @turn, hum, answering: (old self).partners_hum() }]
-  } else {
-    @bids == old @bids
-  }
-
-  claim if succeeds {
-    @passes == if call is :pass { old @passes + 1 } else { 0 }
-  }
+  claim if fails { self == old self } else { is_after(self, old self, call) }
 
   // The humming can't go on for ever.
   claim if succeeds { 0 <= calls_left(self) < calls_left(old self) }

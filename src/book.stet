@@ -11,12 +11,17 @@ pub type Cue = always | open | reply | raise | after(Hums)
 
 pub data Occasion { cue: Cue, hums: Hums }
 pub data Line { occasion: Occasion, promise: Promise }
+
 pub type Book { pub readonly lines: List<Line> = [] }
+  // No two lines are for the same occasion, so forgetting one leaves no twin behind.
+  claim every occasion: Occasion { @lines.count(line => line.occasion == occasion) <= 1 }
 
 fn Hums.has(self, hum: Hum) -> Bool { hum.verses == @verses and (@tune else hum.tune) == hum.tune }
 
 // `answering` is the partner's last hum, if there is one.
 pub fn Occasion.applies(self, hum: Hum, answering: Hum?) -> Bool {
+  claim result == covers(self, hum, answering)
+
   @hums.has(hum) and match @cue {
     :always => true
     :open => answering is none
@@ -24,6 +29,19 @@ pub fn Occasion.applies(self, hum: Hum, answering: Hum?) -> Bool {
     :raise => answering?.tune == hum.tune
     :after(hums) => answering is some(partners) and hums.has(partners)
   }
+}
+
+// The cues, as the guide to meanings explains them.
+spec fn covers(occasion: Occasion, hum: Hum, answering: Hum?) -> Bool {
+  if not names(occasion.hums, hum) { return false }
+  partners = answering else return occasion.cue is :always | :open
+  occasion.cue is :always | :reply
+    or (occasion.cue is :raise and partners.tune == hum.tune)
+    or (occasion.cue is :after(hums) and names(hums, partners))
+}
+
+spec fn names(hums: Hums, hum: Hum) -> Bool {
+  hums.verses == hum.verses and (hums.tune is none or hums.tune == hum.tune)
 }
 
 fn Hums.includes(self, other: Hums) -> Bool {
@@ -71,7 +89,16 @@ pub fn Book.define(edit self, line: Line) -> List<Line> {
   }
 
   var kept = List<Line>(), replaced = List<Line>()
-  for earlier in @lines {
+  for at, earlier in @lines {
+    invariant every occasion: Occasion {
+      kept.count(each => each.occasion == occasion)
+        <= if occasion == line.occasion {
+          0
+        } else {
+          @lines[..at].count(each => each.occasion == occasion)
+        }
+    }
+
     if line.occasion.includes(earlier.occasion) {
       replaced.push(earlier)
     } else {
@@ -85,6 +112,9 @@ pub fn Book.define(edit self, line: Line) -> List<Line> {
 
 // Returns false if no line is for just that occasion.
 pub fn Book.forget(edit self, occasion: Occasion) -> Bool {
+  claim result == (old @lines).any(line => line.occasion == occasion)
+  claim @lines == (old @lines).filter(line => line.occasion != occasion)
+
   at = @lines.find_where(line => line.occasion == occasion) else return false
   _ = @lines.remove(at)
   true

@@ -10,6 +10,9 @@ pub data Books { us: Book, rivals: Book }
 
 // What a hum promised, by the book of the pair that made it.
 pub fn Books.meaning(self, bid: Bid) -> Promise {
+  claim if bid.seat is :you | :gwen { result == @us.meaning(bid.hum, bid.answering) }
+  claim if bid.seat is :idris | :mair { result == @rivals.meaning(bid.hum, bid.answering) }
+
   match bid.seat.pair {
     :us => @us.meaning(bid.hum, bid.answering)
     :rivals => @rivals.meaning(bid.hum, bid.answering)
@@ -38,11 +41,14 @@ pub type Ride { pub readonly deal: Deal, pub readonly books: Books, pub readonly
 pub data Contradiction { hum: Hum }
 
 pub fn Ride.new(deal: Deal, books: Books, opener: Seat) -> Ride {
+  claim result.deal == deal and result.books == books and result.auction == Auction(opener)
+
   Ride { deal, books, auction: Auction(opener) }
 }
 
 pub fn Ride.view(self) -> View {
   claim result.hand == @deal.hand(@auction.turn)
+  claim result.auction == @auction and result.books == @books
 
   View { hand: copy @deal.hand(@auction.turn), auction: @auction, books: @books }
 }
@@ -50,6 +56,7 @@ pub fn Ride.view(self) -> View {
 // Makes an honest call for whoever has the turn.
 pub fn Ride.call(edit self, call: Call) {
   claim succeeds == (old self).view().allows(call)
+  claim if fails { self == old self } else { auction.is_after(@auction, old @auction, call) }
 
   if @auction.refusal(call) is some(reason) { fail reason }
   if call is :hum(hum) and not @view().is_honest(hum) { fail Contradiction { hum } }
@@ -57,12 +64,22 @@ pub fn Ride.call(edit self, call: Call) {
 }
 
 pub fn View.allows(self, call: Call) -> Bool {
+  // A hum is barred only if it's too low or too late, or the hand contradicts it.
+  claim result
+    == (@auction.refusal(call) is none
+      and (call is not :hum(hum) or {
+        spec bid = Bid { seat: @auction.turn, hum, answering: @auction.partners_hum() }
+        is_true_of(@books.meaning(bid), @hand, hum.tune)
+      }))
+
   @auction.refusal(call) is none and (call is not :hum(hum) or @is_honest(hum))
 }
 
 // Makes a hum for the player, whatever it promises.
 pub fn Ride.bluff(edit self, hum: Hum) {
   require @auction.turn == :you
+  claim succeeds == ((old @auction).refusal(:hum(hum)) is none)
+  claim if fails { self == old self } else { auction.is_after(@auction, old @auction, :hum(hum)) }
 
   @auction.call(:hum(hum))
 }
@@ -78,6 +95,7 @@ pub fn Ride.song(self) -> Song? {
       and verses.can_sing(song.verses, pool, song.top.hum.tune)
       and song.verses.size == verses.most_verses(pool, song.top.hum.tune)
       and (song.award.pair == song.top.seat.pair) == (song.verses.size >= song.top.hum.verses)
+      and song.award == score.award(song.top, song.verses.size)
   }
 
   top = try @auction.top()
