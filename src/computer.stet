@@ -19,6 +19,8 @@ const bits_for_half_trust = 1.0
 // Makes the call for whoever has the turn. `choose` is shown only that seat's view.
 pub fn take_turn(edit ride: Ride, edit rng: random.Rng) -> Call {
   require not ride.auction.is_over()
+  claim ride.deal == old ride.deal and ride.books == old ride.books
+  claim auction.is_after(ride.auction, old ride.auction, result)
 
   call = choose(ride.view(), edit rng)
   ride.call(call) catch _ { panic("the computer only chooses calls that are allowed") }

@@ -21,6 +21,19 @@ const rehearsal_seed = -1
 // A ride that's waiting for the player's call, and the random numbers for its computer players.
 type Cage { ride: Ride, rng: random.Rng }
 
+// Deals the sitting's ride with this number, counting from 0.
+fn Cage.new(seed: Int, number: Size, books: Books) -> Cage {
+  claim result.ride.books == books and is_permutation(result.ride.deal.cards, cards.deck)
+  claim result.ride.auction.bids == [] and result.ride.auction.passes == 0
+
+  // The player opens the first ride, and the opener then moves round.
+  claim result.ride.auction.turn == [Seat.you, :idris, :gwen, :mair][number % 4]
+
+  var rng = random.stream(seed, number)
+  deal = Deal.shuffled(edit rng)
+  Cage { ride: Ride(deal, books, Seat.all[number % Seat.all.size]), rng }
+}
+
 pub type Game {
   seed: Int,
   books: Books,
@@ -30,8 +43,17 @@ pub type Game {
   our_points: Size = 0,  // this week
   their_points: Size = 0,
 }
+  // A ride is played under the books that `book` and `rivals` show.
+  claim if @cage is some(cage) { cage.ride.books == @books }
+  // Between commands, a ride is always waiting for the player.
+  claim if @cage is some(cage) {
+    cage.ride.auction.turn == :you and not cage.ride.auction.is_over()
+  }
+  claim every method { @books.rivals == old @books.rivals and @seed == old @seed }
 
 pub fn Game.new(seed: Int) -> Game {
+  claim result.books.us == stock_books.starter() and result.books.rivals == stock_books.rivals()
+
   Game { seed, books: Books { us: stock_books.starter(), rivals: stock_books.rivals() } }
 }
 
@@ -45,6 +67,28 @@ pub fn Game.prompt(self) -> Text {
 }
 
 pub fn Game.respond(edit self, typed: Command) -> Text {
+  // A book changes only when the player asks, and never once the cards are dealt.
+  claim @books == old @books or (typed is :change(_) and old @cage is none)
+
+  // A ride keeps its cards and its hums until it's over.
+  claim if old @cage is some(before) and @cage is some(now) {
+    now.ride.deal == before.ride.deal
+      and now.ride.auction.bids.starts_with(before.ride.auction.bids)
+  }
+
+  // Only a call or a bluff moves a ride on, and a call has to be an honest one.
+  claim if old @cage is some(before) {
+    spec is_allowed = match typed {
+      :call(call) => before.ride.view().allows(call)
+      :bluff(hum) => before.ride.auction.refusal(:hum(hum)) is none
+      else => false
+    }
+
+    is_allowed or identical(self, old self)
+  }
+
+  claim typed is :bluff(_) or Ride.bluff never called
+
   match typed {
     :help => guide.help
     :rules => guide.rules()
@@ -68,6 +112,8 @@ fn Game.farewell(self) -> Text {
 }
 
 fn Game.at_pit_bottom(edit self, typed: Command) -> Text {
+  proved require @cage is none
+
   match typed {
     :ride | :blank => @start_ride()
     :rehearse => screens.report(rehearsal.rehearse(@books, @rehearsal_deals, rehearsal_seed))
@@ -99,7 +145,7 @@ fn change_book(edit ours: Book, change: Change) -> Text {
 }
 
 fn Game.in_cage(edit self, typed: Command) -> Text {
-  edit cage = @cage else panic("a ride is under way")
+  var cage = @cage else panic("a ride is under way")
   match typed {
     :hand => screens.hand(cage.ride.deal.hand(:you))
     :hums => screens.fitting_hums(cage.ride.view(), auction.ladder.size)
@@ -112,11 +158,11 @@ fn Game.in_cage(edit self, typed: Command) -> Text {
         }
       }
 
-      @carry_on(screens.call(cage.ride, :you, call))
+      @carry_on(screens.call(cage.ride, :you, call), cage)
     }
     :bluff(hum) => {
       cage.ride.bluff(hum) catch refusal { return explain(refusal) }
-      @carry_on(screens.call(cage.ride, :you, :hum(hum)))
+      @carry_on(screens.call(cage.ride, :you, :hum(hum)), cage)
     }
     :change(_) =>
       "The books were published when the cage left. You can write again after this ride."
@@ -138,18 +184,20 @@ fn explain_contradiction(current: Ride, hum: auction.Hum) -> Text {
 }
 
 fn Game.start_ride(edit self) -> Text {
-  var rng = random.stream(@seed, @rides_done)
-  deal = Deal.shuffled(edit rng)
-  opener = Seat.all[@rides_done % Seat.all.size]
-  @cage = Cage { ride: Ride(deal, @books, opener), rng }
-  @carry_on(
-    "{@day()}. The gate clangs, and the cage starts up.\n\n{screens.hand(deal.hand(:you))}\n"
-  )
+  claim before Cage.new(seed, number, _) { seed == old @seed and number == old @rides_done }
+
+  cage = Cage(@seed, @rides_done, @books)
+  hand = screens.hand(cage.ride.deal.hand(:you))
+  @carry_on("{@day()}. The gate clangs, and the cage starts up.\n\n{hand}\n", cage)
 }
 
 // Adds the computers' calls to the story, until it's the player's turn or the ride is over.
-fn Game.carry_on(edit self, story: Str) -> Text {
-  edit cage = @cage else panic("a ride is under way")
+fn Game.carry_on(edit self, story: Str, take cage: Cage) -> Text {
+  proved require cage.ride.books == @books
+
+  // No computer ever calls in the player's place.
+  claim before computer.take_turn(current, _) { current.auction.turn != :you }
+
   var lines: List<Text> = [story]
   while not cage.ride.auction.is_over() and cage.ride.auction.turn != :you {
     seat = cage.ride.auction.turn
@@ -158,9 +206,10 @@ fn Game.carry_on(edit self, story: Str) -> Text {
   }
 
   if cage.ride.auction.is_over() {
-    finished = copy cage.ride
-    lines.push(screens.surface(finished))
-    lines.push(@settle(finished))
+    lines.push(screens.surface(cage.ride))
+    lines.push(@settle(cage.ride))
+  } else {
+    @cage = cage
   }
 
   lines.push(@prompt())

@@ -98,3 +98,13 @@ test "the guide's example meanings can be typed in" {
   examples = guide.meanings.lines()[1..5].map(line => say(edit game, line))
   expect examples.all(answer => answer.starts_with("Written: "))
 }
+
+test "each ride has its own deal, and so does each seed" (seed: i32) {
+  var deals = Set<List<cards.Card>>()
+  for number in 0..13 {
+    deals.add(Cage(seed, number, Game(1).books).ride.deal.cards)
+    deals.add(Cage(Int(seed) + 1, number, Game(1).books).ride.deal.cards)
+  }
+
+  expect deals.size == 26
+}
