@@ -2,13 +2,13 @@
 import random
 import ./auction
 import ./book { Book }
-import ./cards { Deal, Seat }
+import ./cards { Deal, Pair, Seat }
 import ./command { Change, Command }
 import ./computer
 import ./guide
 import ./odds
 import ./rehearsal
-import ./ride { Books, Ride }
+import ./ride { Books, Ride, Song }
 import ./screens
 import ./stock_books
 
@@ -52,6 +52,7 @@ pub type Game {
   claim every method { @books.rivals == old @books.rivals and @seed == old @seed }
 
 pub fn Game.new(seed: Int) -> Game {
+  claim result.seed == seed and result.rides_done == result.our_points == result.their_points == 0
   claim result.books.us == stock_books.starter() and result.books.rivals == stock_books.rivals()
 
   Game { seed, books: Books { us: stock_books.starter(), rivals: stock_books.rivals() } }
@@ -88,6 +89,12 @@ pub fn Game.respond(edit self, typed: Command) -> Text {
   }
 
   claim typed is :bluff(_) or Ride.bluff never called
+
+  // Only settling a ride changes the score or the day, and no ride is counted twice or dropped.
+  claim @rides_done == old @rides_done + Game.settle.calls.size and Game.settle.calls.size <= 1
+  claim Game.settle called
+    or (@our_points == old @our_points and @their_points == old @their_points)
+  claim if old @cage is not none { (@cage is none) == (@rides_done > old @rides_done) }
 
   match typed {
     :help => guide.help
@@ -197,6 +204,10 @@ fn Game.carry_on(edit self, story: Str, take cage: Cage) -> Text {
 
   // No computer ever calls in the player's place.
   claim before computer.take_turn(current, _) { current.auction.turn != :you }
+  claim before Game.settle(_, finished) {
+    finished.deal == (old cage).ride.deal
+      and finished.auction.bids.starts_with((old cage).ride.auction.bids)
+  }
 
   var lines: List<Text> = [story]
   while not cage.ride.auction.is_over() and cage.ride.auction.turn != :you {
@@ -218,6 +229,19 @@ fn Game.carry_on(edit self, story: Str, take cage: Cage) -> Text {
 
 // Adds a finished ride to the week's score, and returns the standings.
 fn Game.settle(edit self, finished: Ride) -> Text {
+  proved require finished.auction.is_over()
+
+  spec ours = old @our_points + won_by(finished.song(), :us)
+  spec theirs = old @their_points + won_by(finished.song(), :rivals)
+  claim @rides_done == old @rides_done + 1 and @cage is none
+  claim if @rides_done % 6 == 0 {
+    @our_points == 0 and @their_points == 0 and week_verdict called
+  } else {
+    @our_points == ours and @their_points == theirs and week_verdict never called
+  }
+
+  claim before week_verdict(lead) { lead == ours - theirs }
+
   if finished.song() is some(song) {
     match song.award.pair {
       :us => @our_points += song.award.points
@@ -236,7 +260,14 @@ fn Game.settle(edit self, finished: Ride) -> Text {
   "{standings}\n{verdict} A new week begins."
 }
 
+spec fn won_by(sung: Song?, pair: Pair) -> Int {
+  if sung is some(song) and song.award.pair == pair { song.award.points } else { 0 }
+}
+
 fn week_verdict(lead: Int) -> Str {
+  claim result.starts_with("You and Gwen") == (lead > 0)
+  claim result.starts_with("Idris and Mair") == (lead < 0)
+
   if lead > 0 {
     "You and Gwen will lead the choir on Sunday!"
   } else if lead < 0 {

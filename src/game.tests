@@ -1,3 +1,4 @@
+import ./helpers { make_calls, sorted_ride }
 import ./verses
 
 fn say(edit game: Game, line: Str) -> Text { game.respond(command.parse(line)) }
@@ -107,4 +108,23 @@ test "each ride has its own deal, and so does each seed" (seed: i32) {
   }
 
   expect deals.size == 26
+}
+
+test "Saturday's song counts toward the week, which can be won, lost or tied" {
+  (theirs, winners) =
+    each((5, "You and Gwen"), (6, "It's a tie, so all four of you"), (7, "Idris and Mair"))
+  var game = Game { ..Game(1), rides_done: 5, our_points: 4, their_points: theirs }
+  var saturday = sorted_ride("")
+  make_calls(edit saturday, "2A - - -")
+  expect game.settle(saturday).starts_with(
+    "This week: you and Gwen 6, Idris and Mair {theirs}.\n{winners} will lead the choir"
+  )
+}
+
+test "if all four pass, nobody scores and the ride still counts" {
+  var game = Game { ..Game(1), our_points: 4, their_points: 9 }, silent = sorted_ride("")
+  make_calls(edit silent, "- - - -")
+  expect screens.surface(silent).ends_with("Nobody hummed. No song tonight.")
+  expect game.settle(silent) == "This week: you and Gwen 4, Idris and Mair 9."
+  expect game.day() == "Tuesday"
 }
