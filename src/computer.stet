@@ -22,7 +22,10 @@ pub fn take_turn(edit ride: Ride, edit rng: random.Rng) -> Call {
   claim ride.deal == old ride.deal and ride.books == old ride.books
   claim auction.is_after(ride.auction, old ride.auction, result)
 
-  call = choose(ride.view(), edit rng)
+  // How many numbers a choice uses depends on the hand. If it drew them from the generator that all
+  // the seats share, that hand would sway the others' later calls.
+  var own_rng = random.new(rng.next())
+  call = choose(ride.view(), edit own_rng)
   ride.call(call) catch _ { panic("the computer only chooses calls that are allowed") }
   call
 }

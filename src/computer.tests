@@ -2,6 +2,7 @@ import ./book { Book, Line }
 import ./cards { Seat }
 import ./helpers { hum, make_calls, sorted_ride }
 import ./ride { Books }
+import ./stock_books
 
 test "the partner hums by the player's definitions" {
   // Gwen has ten Canaries, and only 2A is left for such a hand below the seventh level.
@@ -32,6 +33,25 @@ test "a computer's call doesn't depend on hands that it can't see" (seed: Int) {
   var first = Ride(deal, books, :mair), first_rng = random.new(seed)
   var second = Ride(other, books, :mair), second_rng = random.new(seed)
   expect take_turn(edit first, edit first_rng) == take_turn(edit second, edit second_rng)
+}
+
+// Two deals differ by one card that two seats have traded. For as long as the humming is the same
+// in both, the other two seats can't tell them apart.
+test "later in the humming, a call still doesn't depend on hands that it can't see" {
+  set_time_limit(120s)
+  (seed, trader) = (each(0..6), each(Seat.all))
+  var rng = random.new(seed)
+  deal = Deal.shuffled(edit rng)
+  var traded = copy deal
+  traded.cards.swap(13 * Int(trader), 13 * Int(trader.next()))
+  books = Books { us: stock_books.starter(), rivals: stock_books.rivals() }
+  var first = Ride(deal, books, :you), first_rng = copy rng
+  var second = Ride(traded, books, :you), second_rng = copy rng
+  while first.auction == second.auction and not first.auction.is_over() {
+    seat = first.auction.turn
+    calls = (take_turn(edit first, edit first_rng), take_turn(edit second, edit second_rng))
+    if seat != trader and seat != trader.next() { expect calls.0 == calls.1 }
+  }
 }
 
 test "under any book, the humming ends and every promise is kept" (
