@@ -44,7 +44,7 @@ pub fn choose(view: View, edit rng: random.Rng) -> Call {
   is_partner_on_top = view.auction.top()?.seat == view.auction.turn.partner()
   var best = Call.pass, best_worth = worth_of_passing(view, deals)
   for hum in auction.ladder {
-    invariant view.allows(best)
+    invariant view.allows(best)  // It starts as a pass, and only an allowed hum replaces it.
 
     if not view.allows(:hum(hum)) { continue }
     worth = worth_of_humming(view, hum, outlooks, news(view, hum, onlookers))
@@ -109,4 +109,23 @@ fn mean<T>(items: [T], value: fn(T) -> Int) -> F64 {
 // Lets computers make every call that's left.
 pub fn finish(edit ride: Ride, edit rng: random.Rng) {
   while not ride.auction.is_over() { _ = take_turn(edit ride, edit rng) }
+}
+
+// Takes a turn in two rides that differ only in their cards. The call depends on no hand but the
+// caller's, and the random numbers that are left for later turns depend on no hand at all.
+pub fn hidden_cards_change_no_call(
+  edit first: Ride,
+  edit second: Ride,
+  rng: random.Rng,
+) -> ProofOnly<Bool> {
+  require first.auction == second.auction and first.books == second.books
+  require not first.auction.is_over()
+  claim result
+
+  seat = first.auction.turn
+  is_same_hand = first.deal.hand(seat) == second.deal.hand(seat)
+  var first_rng = copy rng, second_rng = copy rng
+  first_call = take_turn(edit first, edit first_rng)
+  second_call = take_turn(edit second, edit second_rng)
+  proof_only(identical(first_rng, second_rng) and (first_call == second_call or not is_same_hand))
 }

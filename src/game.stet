@@ -78,16 +78,7 @@ pub fn Game.respond(edit self, typed: Command) -> Text {
   }
 
   // Only a call or a bluff moves a ride on, and a call has to be an honest one.
-  claim if old @cage is some(before) {
-    spec is_allowed = match typed {
-      :call(call) => before.ride.view().allows(call)
-      :bluff(hum) => before.ride.auction.refusal(:hum(hum)) is none
-      else => false
-    }
-
-    is_allowed or identical(self, old self)
-  }
-
+  claim if old @cage is some(before) { moves_on(before.ride, typed) or identical(self, old self) }
   claim typed is :bluff(_) or Ride.bluff never called
 
   // Only settling a ride changes the score or the day, and no ride is counted twice or dropped.
@@ -104,6 +95,15 @@ pub fn Game.respond(edit self, typed: Command) -> Text {
     :rivals => listing("Idris and Mair's book", @books.rivals)
     :quit => @farewell()
     else => if @cage is none { @at_pit_bottom(typed) } else { @in_cage(typed) }
+  }
+}
+
+// Whether this is a call or a bluff that the player may make. Only claims and proofs ask.
+fn moves_on(current: Ride, typed: Command) -> Bool {
+  match typed {
+    :call(call) => current.view().allows(call)
+    :bluff(hum) => current.auction.refusal(:hum(hum)) is none
+    else => false
   }
 }
 
@@ -193,6 +193,11 @@ fn explain_contradiction(current: Ride, hum: auction.Hum) -> Text {
 fn Game.start_ride(edit self) -> Text {
   claim before Cage.new(seed, number, _) { seed == old @seed and number == old @rides_done }
 
+  // "Your hand" is the player's.
+  claim before screens.hand(shown) {
+    any Cage.new(_, _, _) returned dealt { shown == dealt.ride.deal.hand(:you) }
+  }
+
   cage = Cage(@seed, @rides_done, @books)
   hand = screens.hand(cage.ride.deal.hand(:you))
   @carry_on("{@day()}. The gate clangs, and the cage starts up.\n\n{hand}\n", cage)
@@ -275,4 +280,25 @@ fn week_verdict(lead: Int) -> Str {
   } else {
     "It's a tie, so all four of you will lead the choir on Sunday."
   }
+}
+
+// Answers one command in two games that differ only in the cards that the player can't see. The
+// answers are the same, `think` included, unless the command is a call that moves the ride on.
+pub fn hidden_cards_change_no_answer(edit first: Game, edit second: Game, typed: Command) -> Bool {
+  claim result
+
+  (some(one), some(other)) = (copy first.cage, copy second.cage) else return true
+  if first.books != second.books or one.ride.auction != other.ride.auction { return true }
+  if one.ride.deal.hand(:you) != other.ride.deal.hand(:you) { return true }
+  if moves_on(one.ride, typed) { return true }
+
+  // The player's view is the same in both, and each answer is made from that.
+  prove identical(one.ride.view(), other.ride.view())
+  is_same = first.respond(typed) == second.respond(typed)
+  prove if typed is :help { is_same }
+  prove if typed is :rules { is_same }
+  prove if typed is :blank { is_same }
+  prove if typed is :bluff(_) { is_same }
+  prove if typed is :call(_) { is_same }
+  is_same
 }

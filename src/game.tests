@@ -128,3 +128,18 @@ test "if all four pass, nobody scores and the ride still counts" {
   expect game.settle(silent) == "This week: you and Gwen 4, Idris and Mair 9."
   expect game.day() == "Tuesday"
 }
+
+// A game in which Mair has opened 4B, which promises nothing, and it's the player's turn.
+fn after_mair_opens(deal: Deal) -> Game {
+  books = Books { us: stock_books.starter(), rivals: Book() }
+  var current = Ride(deal, books, :mair)
+  make_calls(edit current, "4B")
+  Game { seed: 1, books, cage: Cage { ride: current, rng: random.new(1) } }
+}
+
+test "no answer in the cage gives away the hidden hands" {
+  var first = after_mair_opens(Deal { cards: cards.deck })
+  var second = after_mair_opens(Deal { cards: cards.deck[..13] + cards.deck[13..].reversed() })
+  line = each("think", "hand", "hums", "", "1A", "bluff 1A")
+  expect say(edit first, line) == say(edit second, line)
+}
