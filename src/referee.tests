@@ -1,0 +1,199 @@
+// A referee who has only the printed lines to go by. It plays weeks of rides, and holds all that's
+// shown to the rules in README.md. Of the game's own code it trusts just the reading of hums and
+// books, and what a book promises.
+import random
+import ./auction { Hum, ladder }
+import ./book { Book }
+import ./cards { Card, Part, Tune }
+import ./command
+import ./game { Game }
+import ./helpers { hum }
+import ./plain_rules { most_by_search, proper_verses, without }
+
+// A miner is a position in this list, and a pair is that position modulo two.
+const miners = ["You", "Idris", "Gwen", "Mair"]
+const pairs = ["You and Gwen", "Idris and Mair"]
+const stakes = [1, 2, 3, 6, 15, 30, 60, 100]
+const days = ["Monday", "Tuesday", "Wednesday", "Thursday", "Friday", "Saturday"]
+
+fn say(edit game: Game, line: Str) -> Text { game.respond(command.parse(line)) }
+
+fn tune_named(title: Str) -> Tune { Tune.from_name(title.lower_ascii()) else panic("not a tune") }
+
+fn card_named(name: Str) -> Card {
+  (tune, some(part)) = name.trim().cut(' ') else return :echo
+  :fragment(tune_named(tune), Part.from_name(part) else panic("not a part"))
+}
+
+fn number(cell: Str) -> Size {
+  if cell == "." { 0 } else { cell.to_int() else panic("not a number") }
+}
+
+// The other words of each line that starts with this one.
+fn rows(shown: Str, label: Str) -> List<List<Text>> {
+  shown.lines()
+    .map(line => line.words().map(word => "{word}"))
+    .filter(words => words.size > 0 and words[0] == label)
+    .map(words => copy words[1..])
+}
+
+fn hand_as_dealt(shown: Str) -> List<Card> {
+  var hand = List<Card>()
+  for tune in Tune.all {
+    cells = rows(shown, tune.title)[0]
+    for at, part in Part.all { hand.grow_by(number(cells[at]), :fragment(tune, part)) }
+  }
+
+  hand + List.filled(number(rows(shown, "Echoes")[0][0]), Card.echo)
+}
+
+fn hand_at_surface(surface: Str, miner: Str) -> List<Card> {
+  cells = rows(surface, miner)[0]
+  var hand = List<Card>()
+  for at, tune in Tune.all {
+    for part in Part.all {
+      hand.grow_by(cells[at].count(part.name[..1]), :fragment(tune, part))
+    }
+  }
+
+  hand + List.filled(number(cells[4]), Card.echo)
+}
+
+fn published(listing: Str) -> Book { book.parse(listing.lines()[1..].join("\n")) }
+
+// All that a ride printed, and the hums that the player had to bluff.
+data Transcript { shown: Text, bluffs: List<Hum> }
+
+// The player passes, or tries a hum at random and bluffs it if the hand contradicts it.
+fn play_ride(edit game: Game, edit rng: random.Rng) -> Transcript {
+  var shown = say(edit game, "ride"), bluffs = List<Hum>()
+  while not shown.contains("Daylight.") {
+    tried = ladder[rng.below(24)]
+    var answer = say(edit game, if rng.chance(0.3) { "pass" } else { tried.code() })
+    if answer.contains("which you don't hold") {
+      answer = say(edit game, "bluff {tried.code()}")
+      bluffs.push(tried)
+    }
+
+    shown.add("\n{answer}")
+  }
+
+  Transcript { shown, bluffs }
+}
+
+data Top { pair: Size, hum: Hum }
+
+// Checks each call, and returns the hum that stands.
+fn check_humming(
+  humming: Str,
+  opener: Size,
+  hands: [List<Card>],
+  books: [Book],
+  bluffs: [Hum],
+) -> Top? {
+  var turn = opener, passes = 0, top: Top? = none
+  var last_hums: List<Hum?> = [none, none, none, none]
+  for line in humming.lines() {
+    [miner, call, ..] = line.words().list() else continue
+    if not miners.has(miner) { continue }
+    expect miner == miners[turn] and passes < if top is none { 4 } else { 3 }
+    if call == "pass" {
+      passes += 1
+    } else {
+      (called, some(promised)) = line[8..].cut_text(" promises ") else panic("not a hum")
+      made = hum(called.trim())
+      expect (ladder.find(made) else -1) > (top.map(its => ladder.find(its.hum) else -1) else -1)
+
+      meaning = books[turn % 2].meaning(made, last_hums[(turn + 2) % 4])
+      expect promised == meaning.text(made.tune)
+      expect meaning.is_kept_by(hands[turn], made.tune) == not (turn == 0 and bluffs.has(made))
+      top = Top { pair: turn % 2, hum: made }
+      last_hums[turn] = made
+      passes = 0
+    }
+
+    turn = (turn + 1) % 4
+  }
+
+  expect passes == if top is none { 4 } else { 3 }
+  top
+}
+
+// Checks the song, and returns the pair that scores and its points.
+fn check_song(surface: Str, top: Top, pool: [Card]) -> (Size, Int) {
+  expect surface.contains("{pairs[top.pair]} claimed {top.hum.title()}, and sing:")
+  song = surface.lines()
+    .filter_map(line => line.trim().strip_prefix("("))
+    .map(names => names.trim_suffix(")").split(',').map(name => card_named(name)))
+  expect song.all(verse => proper_verses(top.hum.tune).has(verse))
+  expect without(pool, song.flat_map(verse => verse)) is not none
+  expect song.size == most_by_search(pool, top.hum.tune)
+
+  missing = top.hum.verses - song.size
+  (scorers, points) = if missing > 0 {
+    (1 - top.pair, 15 * missing)
+  } else {
+    (top.pair, stakes[top.hum.verses - 1])
+  }
+
+  expect surface.contains("The whole yard joins in!") == (missing <= 0)
+  expect surface.contains("{pairs[scorers]} score {points}.")
+  (scorers, points)
+}
+
+// Checks the cards that come out, and returns each miner's.
+fn check_hands(humming: Str, surface: Str) -> List<List<Card>> {
+  hands = miners.map(miner => hand_at_surface(surface, miner))
+  expect hands[0] == hand_as_dealt(humming)
+  expect hands.all(hand => hand.size == 13)
+  expect without(cards.deck, hands.flat_map(hand => hand)) == []
+  for pair in 0..2 {
+    pool = hands[pair] + hands[pair + 2]
+    expect rows(surface, "verses")[pair] == Tune.all.map(tune => "{most_by_search(pool, tune)}")
+  }
+
+  hands
+}
+
+fn check_rides(seed: Int, rides: Size) {
+  var game = Game(seed), rng = random.new(seed), totals = [0, 0]
+  var deals = Set<List<List<Card>>>()
+  for ride in 0..rides {
+    // The player's book changes every day, and the rivals' never does.
+    _ = say(edit game, "{1 + rng.below(5)}* = {rng.below(6)}+ this/echoes")
+    books = [published(say(edit game, "book")), published(say(edit game, "rivals"))]
+
+    transcript = play_ride(edit game, edit rng)
+    (humming, some(surface)) = transcript.shown.cut_text("Daylight.") else panic("it ended")
+    expect humming.starts_with("{days[ride % 6]}. ")
+    hands = check_hands(humming, surface)
+    deals.add(hands)
+    expect deals.size == ride + 1
+
+    if check_humming(humming, ride % 4, hands, books, transcript.bluffs) is some(top) {
+      (scorers, points) = check_song(surface, top, hands[top.pair] + hands[top.pair + 2])
+      totals[scorers] += points
+    }
+
+    expect surface.contains("This week: you and Gwen {totals[0]}, Idris and Mair {totals[1]}.\n")
+    expect surface.contains("on Sunday") == (ride % 6 == 5)
+    if ride % 6 == 5 {
+      for pair in 0..2 {
+        expect surface.contains("{pairs[pair]} will lead the choir")
+          == (totals[pair] > totals[1 - pair])
+      }
+
+      totals = [0, 0]
+    }
+  }
+}
+
+test "two weeks and a day are played by the rules, from what's printed" {
+  set_time_limit(120s)
+  check_rides(each(0..4), 13)
+}
+
+test "so are the first rides of any seed" (seed: Int) {
+  set_time_limit(120s)
+  check_rides(seed, 2)
+}
