@@ -143,3 +143,11 @@ test "no answer in the cage gives away the hidden hands" {
   line = each("think", "hand", "hums", "", "1A", "bluff 1A")
   expect say(edit first, line) == say(edit second, line)
 }
+
+test "hand, hums and think go by the player's own cards" {
+  var game = after_mair_opens(Deal { cards: cards.deck })
+  expect say(edit game, "hand").contains("  Anvil         4        4        4       12\n")
+  expect say(edit game, "hums")
+    .ends_with("Promising nothing: 4C 4D 5A 5B 5C 5D 6A 6B 6C 6D 7A 7B 7C 7D 8A 8B 8C 8D")
+  expect say(edit game, "think").contains("  Anvil    0.0       100%  100% ")
+}

@@ -43,3 +43,11 @@ test "after an impossible bluff, the deals come as close as they can" {
   deals = imagine(ride.view(), 5, edit rng)
   expect deals.size > 0 and deals.all(deal => keeps(deal, :you, "4 echoes"))
 }
+
+test "a pass says nothing about a hand, and nor does a hum's height" {
+  var rng = random.new(1), same_rng = random.new(1)
+  var ride = sorted_ride("1* = 4+ this", "1* = 4+ this")
+  make_calls(edit ride, each("- -", "- 7B", "6A 8D"))
+  expect imagine(ride.view(), 3, edit rng)
+    == imagine(sorted_ride("", opener: :gwen).view(), 3, edit same_rng)
+}

@@ -28,10 +28,16 @@ pub fn call(ride: Ride, seat: Seat, made: Call) -> Text {
 
 // The lowest hums that are still open and whose promises the hand keeps.
 pub fn fitting_hums(view: View, most: Size) -> Text {
+  // Each hum that's offered would be accepted.
+  claim before auction.Hum.code(offered) { view.allows(:hum(offered)) }
+
   fitting = view.auction.open_hums().filter(hum => view.is_honest(hum))
   if fitting.is_empty() { return "    No hum that's left fits your hand." }
   telling = fitting.filter(hum => view.meaning(hum) != promise.nothing)
   empty = fitting.filter(hum => view.meaning(hum) == promise.nothing)
+  prove every hum in fitting { view.allows(:hum(hum)) }
+  prove every hum in telling { view.allows(:hum(hum)) }
+  prove every hum in empty { view.allows(:hum(hum)) }
   var lines = telling.first_items(most).map(hum => {
     "    {hum.code()} would promise {view.meaning(hum).text(hum.tune)}"
   })

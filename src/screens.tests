@@ -1,4 +1,8 @@
+import random
+import ./book
 import ./helpers { make_calls, sorted_ride }
+import ./ride { Books }
+import ./stock_books
 
 test "a hand is shown by tune and part" {
   expect hand(sorted_ride("").deal.hand(:mair)) == """
@@ -15,6 +19,43 @@ test "a hum is shown with what it promises" {
   var ride = sorted_ride("1* = 4+ this")
   make_calls(edit ride, "1A")
   expect call(ride, :you, :hum(helpers.hum("1A"))) == "  You    1 Anvil   promises 4+ Anvil"
+}
+
+test "the hums on offer are those that are high enough and that the hand keeps" {
+  var ride = sorted_ride(
+    "1* = 1+ this\n2* = 1+ this\n3* = 5+ this\n4* = 0 this\nreply 4D = 1+ this\n5* = 1+ echoes",
+    opener: :gwen,
+  )
+  make_calls(edit ride, "1C -")
+  expect fitting_hums(ride.view(), 3) == """
+        2A would promise 1+ Anvil
+        2B would promise 1+ Bell
+        3A would promise 5+ Anvil
+        (type hums for 1 more)
+        Promising nothing: 6A 6B 6C ...
+    """
+
+  make_calls(edit ride, "- 8D - -")
+  expect fitting_hums(ride.view(), 3) == "    No hum that's left fits your hand."
+}
+
+test "a hum is offered exactly when the ride would accept it" (seed: Int, opening: auction.Hum) {
+  var rng = random.new(seed)
+  books = Books { us: stock_books.rivals(), rivals: book.Book() }
+  var ride = Ride(Deal.shuffled(edit rng), books, :mair)
+  ride.call(:hum(opening))
+  offer = fitting_hums(ride.view(), 32)
+  for hum in auction.ladder {
+    var tried = copy ride
+    is_accepted = {
+      tried.call(:hum(hum))
+      true
+    } catch _ {
+      false
+    }
+
+    expect offer.contains(hum.code()) == is_accepted
+  }
 }
 
 test "the surface shows every hand, each verse and who scores" {
