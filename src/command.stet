@@ -58,3 +58,17 @@ fn parse_hum(text: Str) -> Hum {
 
 expect parse(each("2b", " 2 Bell ", "HUM 2B")) == :call(:hum(Hum { verses: 2, tune: :bell }))
 expect parse(each("9A", "bluff", "hum 2", "pass it on")) fails Unreadable { .. }
+
+test parse {
+  " "        => :blank
+  "?"        => :help
+  "help"     => :help
+  "rules"    => :rules
+  "meanings" => :meanings
+  "hand"     => :hand
+  "hums"     => :hums
+  "Think"    => :think
+  "p"        => :call(:pass)
+  "rivals"   => :rivals
+  "rehearse" => :rehearse
+}

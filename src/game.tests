@@ -151,3 +151,20 @@ test "hand, hums and think go by the player's own cards" {
     .ends_with("Promising nothing: 4C 4D 5A 5B 5C 5D 6A 6B 6C 6D 7A 7B 7C 7D 8A 8B 8C 8D")
   expect say(edit game, "think").contains("  Anvil    0.0       100%  100% ")
 }
+
+test "book and rivals each show their own pair's meanings" {
+  var game = Game(1)
+  expect say(edit game, "book").ends_with(":\n{stock_books.starter().text()}")
+  expect say(edit game, "rivals").ends_with(":\n{stock_books.rivals().text()}")
+}
+
+test "a rehearsal is the same whatever the seed or the day, and follows the book" {
+  var first = Game { ..Game(1), rehearsal_deals: 8 }
+  var second = Game { ..Game(2), rehearsal_deals: 8, rides_done: 3 }
+  expect say(edit first, "rehearse") == say(edit second, "rehearse")
+
+  for level in 1..=8 { _ = say(edit second, "{level}* = 5+ echoes") }
+  expect say(edit second, "rehearse").contains("\n  Yours     0            0  ")
+}
+
+expect guide.rules().contains("1: 1   2: 2   3: 3   4: 6   5: 15   6: 30   7: 60   8: 100\n")
