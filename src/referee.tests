@@ -68,12 +68,27 @@ data Transcript { shown: Text, bluffs: List<Hum> }
 fn play_ride(edit game: Game, edit rng: random.Rng) -> Transcript {
   var shown = say(edit game, "ride"), bluffs = List<Hum>()
   while not shown.contains("Daylight.") {
-    tried = ladder[rng.below(24)]
-    var answer = say(edit game, if rng.chance(0.3) { "pass" } else { tried.code() })
+    rung = rng.below(24)
+    tried = ladder[rung]
+    is_pass = rng.chance(0.3)
+    var answer = say(edit game, if is_pass { "pass" } else { tried.code() })
     if answer.contains("which you don't hold") {
       answer = say(edit game, "bluff {tried.code()}")
       bluffs.push(tried)
     }
+
+    // The call that's made is the one that was typed, and only a low hum is turned away.
+    is_too_low =
+      ladder[rung..].any(higher => shown.contains(" {higher.title().pad_end(9)} promises"))
+    expect answer.starts_with(
+      if is_pass {
+        "  You    pass\n"
+      } else if is_too_low {
+        "That's too low."
+      } else {
+        "  You    {tried.title()} "
+      }
+    )
 
     shown.add("\n{answer}")
   }
