@@ -75,3 +75,10 @@ test "the partner doesn't outbid you with a song that it expects to fail" {
   make_calls(edit ride, "7A -")
   expect choose(ride.view(), edit rng) == :pass
 }
+
+test "letting a hum stand is worth what the thinker's own pair would gain by it" {
+  (calls, worth) = each(("2A", -2.0), ("2A -", 2.0), ("5A", 15.0), ("5A -", -15.0), ("-", 0.0))
+  var ride = sorted_ride("")
+  make_calls(edit ride, calls)
+  expect worth_of_passing(ride.view(), [ride.deal]) == worth
+}

@@ -130,17 +130,18 @@ test "if all four pass, nobody scores and the ride still counts" {
 }
 
 // A game in which Mair has opened 4B, which promises nothing, and it's the player's turn.
-fn after_mair_opens(deal: Deal) -> Game {
-  books = Books { us: stock_books.starter(), rivals: Book() }
+fn after_mair_opens(deal: Deal, ours: Str = "") -> Game {
+  books = Books { us: book.parse(ours), rivals: Book() }
   var current = Ride(deal, books, :mair)
   make_calls(edit current, "4B")
   Game { seed: 1, books, cage: Cage { ride: current, rng: random.new(1) } }
 }
 
 test "no answer in the cage gives away the hidden hands" {
-  var first = after_mair_opens(Deal { cards: cards.deck })
-  var second = after_mair_opens(Deal { cards: cards.deck[..13] + cards.deck[13..].reversed() })
-  line = each("think", "hand", "hums", "", "1A", "bluff 1A")
+  moved = Deal { cards: cards.deck[..13] + cards.deck[13..].reversed() }
+  var first = after_mair_opens(Deal { cards: cards.deck }, "5* = 2+ this")
+  var second = after_mair_opens(moved, "5* = 2+ this")
+  line = each("think", "hand", "hums", "", "1A", "bluff 1A", "5B")
   expect say(edit first, line) == say(edit second, line)
 }
 
@@ -168,3 +169,9 @@ test "a rehearsal is the same whatever the seed or the day, and follows the book
 }
 
 expect guide.rules().contains("1: 1   2: 2   3: 3   4: 6   5: 15   6: 30   7: 60   8: 100\n")
+
+test "a contradicted hum is refused with what it would have promised" {
+  var game = after_mair_opens(Deal { cards: cards.deck }, "5* = 2+ this")
+  expect say(edit game, "5B")
+    == "5B promises 2+ Bell, which you don't hold. To hum it anyway, type bluff 5B."
+}

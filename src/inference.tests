@@ -51,3 +51,12 @@ test "a pass says nothing about a hand, and nor does a hum's height" {
   expect imagine(ride.view(), 3, edit rng)
     == imagine(sorted_ride("", opener: :gwen).view(), 3, edit same_rng)
 }
+
+test "imagined deals keep a seat's earlier promises too, each as it was meant at the time" {
+  var ride = sorted_ride("open 1* = 7+ this\nreply 1* = 0 echoes\nreply 2* = 1 bell")
+  var rng = random.new(1)
+  make_calls(edit ride, "1A - 1C - 2A")
+  for deal in imagine(ride.view(), 10, edit rng) {
+    expect keeps(deal, :you, "7+ anvil, 1 bell") and keeps(deal, :gwen, "0 echoes")
+  }
+}
