@@ -35,7 +35,6 @@ pub fn fitting_hums(view: View, most: Size) -> Text {
   if fitting.is_empty() { return "    No hum that's left fits your hand." }
   telling = fitting.filter(hum => view.meaning(hum) != promise.nothing)
   empty = fitting.filter(hum => view.meaning(hum) == promise.nothing)
-  prove every hum in fitting { view.allows(:hum(hum)) }
   prove every hum in telling { view.allows(:hum(hum)) }
   prove every hum in empty { view.allows(:hum(hum)) }
   var lines = telling.first_items(most).map(hum => {
