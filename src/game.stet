@@ -81,6 +81,16 @@ pub fn Game.respond(edit self, typed: Command) -> Text {
   claim if old @cage is some(before) { moves_on(before.ride, typed) or identical(self, old self) }
   claim typed is :bluff(_) or Ride.bluff never called
 
+  // A hum that's allowed is made, and a line that's written at the pit bottom goes in the book.
+  claim if old @cage is some(before)
+      and @cage is some(now)
+      and moves_on(before.ride, typed)
+      and typed is :call(:hum(hum)) | :bluff(hum) {
+    now.ride.auction.bids.starts_with(before.ride.auction.bids + [before.ride.view().bid(hum)])
+  }
+
+  claim if old @cage is none and typed is :change(:define(line)) { @books.us.lines.last() == line }
+
   // Only settling a ride changes the score or the day, and no ride is counted twice or dropped.
   claim @rides_done == old @rides_done + Game.settle.calls.size and Game.settle.calls.size <= 1
   claim Game.settle called
