@@ -29,10 +29,19 @@ Nothing is saved, but quitting prints your book if you changed it. Keep those li
 
 ## What's proved, and what's tested
 Proved, for every deal and every book:
-- No computer player's hum contradicts its hand under its pair's book, and the computer only chooses calls that are allowed.
-- Every hum is higher than the one before, and none is made twice.
-- The song is made of proper verses, from cards that the top bidders hold, and no other arrangement of those cards makes more verses.
-- The top bidders get the points exactly when they make at least the verses that they claimed.
-- A ride's cards and books don't change once it has begun. A new line in a book takes effect wherever it applies, and changes no other meaning.
+- **Promises.** No computer player's hum contradicts its hand under its pair's book, and the computer only chooses calls that are allowed. Nor does yours, unless you bluff. Each hum on offer to you would be accepted.
+- **Books.** A ride is played under the two books that the game holds. Yours changes only when you ask, and never during a ride, and the rivals' never changes. A hum means what the last line that covers it says, with `open`, `reply`, `raise` and `after` as the game explains them. A new line takes effect wherever it applies and changes no other meaning, and `forget` takes out just the line for that occasion.
+- **The humming.** Every hum is higher than the one before, in the order 1A to 8D, and none is made twice. The turn goes round, and so does the opener. The humming ends after three passes, or four if nobody has hummed, and can't go on for ever. No computer calls in your place, and a refused call changes nothing.
+- **The song.** It's made of proper verses, borrowing only from the next tune, from cards that the top bidders hold. No other arrangement of those cards makes more verses. A deal shares out the whole deck, and doesn't change during the ride.
+- **Points.** The top bidders get the points exactly when they make at least the verses that they claimed, in the amounts above. Each ride is added once, to the total of the pair that scored. After six, the week goes to the pair with more points, and the totals start again.
+- **Hidden cards.** Given the same random numbers, a computer's call is the same whatever the other three hold, and no hand affects the numbers that are left for later turns. The hand that you're shown at the start of a ride is yours. While it's your turn, no answer depends on the other hands, even that of `think`, until you make a call that's accepted.
 
-Only tested: reading what you type, which occasions a word such as `raise` covers, the order of the hums, when the humming ends, the amounts of points and the week's totals, and all that's printed. So is the computers' judgment, which comes from a sample of imagined deals. They are handed only their own cards, the hums and the books, and a test checks that moving the hidden cards doesn't change a call.
+The proofs stop at the values that the game works out. They don't cover reading what you type, or turning those values into lines. Nor do they say that a command is answered at all, without a crash, or that a computer ever does anything but pass.
+
+Only tested:
+- What's printed, including the hands and the rows of verses at the surface, the standings, and the books that `book` and `rivals` list. A referee (src/referee.tests) plays whole weeks, and checks the printed lines against its own copy of the rules.
+- Reading commands, hums and meanings, and that a printed book can be typed back in.
+- That the deck has four of each card, that each ride gets a different deal, and that every hum that fits your hand is offered.
+- The computers' judgment and the odds from `think`, which come from a sample of imagined deals, and the figures of a rehearsal.
+
+Checked as the game runs: indexes and sums that the compiler hasn't proved safe, and that an imagined deal has 52 cards. A failure there stops the program.
