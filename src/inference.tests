@@ -1,5 +1,7 @@
+import ./book
 import ./cards { held }
 import ./helpers { hum, make_calls, sorted_ride }
+import ./ride { Books, Ride }
 
 fn keeps(deal: Deal, seat: Seat, promised: Str) -> Bool {
   promise.parse(promised).is_kept_by(deal.hand(seat), :anvil)
@@ -58,5 +60,64 @@ test "imagined deals keep a seat's earlier promises too, each as it was meant at
   make_calls(edit ride, "1A - 1C - 2A")
   for deal in imagine(ride.view(), 10, edit rng) {
     expect keeps(deal, :you, "7+ anvil, 1 bell") and keeps(deal, :gwen, "0 echoes")
+  }
+}
+
+// A promise of one to three ways, which this hand keeps.
+fn draw_promise(hand: [Card], edit rng: random.Rng) -> Text {
+  loop {
+    promised = List.filled_by(1 + rng.below(3), _ => draw_way(edit rng)).join(" or ")
+    if promise.parse(promised).is_kept_by(hand, :anvil) { return promised }
+  }
+}
+
+fn draw_way(edit rng: random.Rng) -> Text {
+  List.filled_by(1 + rng.below(2), _ => draw_clause(edit rng)).join(", ")
+}
+
+// What a clause may count, and about how many of those a hand has.
+const countable = [("echoes", 1), ("anvil", 3), ("bell", 3), ("closes", 4), ("drift/echoes", 4)]
+
+fn draw_clause(edit rng: random.Rng) -> Text {
+  (group, usual) = countable[rng.below(countable.size)]
+  count = rng.below(2 * usual + 2)
+  if rng.chance(0.3) { return "{count} {group}" }
+  if count < usual { "0-{count} {group}" } else { "{count}+ {group}" }
+}
+
+// The slow way to picture the hands that you can't see: deal them again until they fit.
+fn redeal_until(take deal: Deal, edit rng: random.Rng, fits: fn(Deal) -> Bool) -> Deal {
+  loop {
+    rng.shuffle(edit deal.cards[13..])
+    if fits(deal) { return deal }
+  }
+}
+
+fn percent_keeping(deals: [Deal], seat: Seat, way: List<promise.Clause>) -> Int {
+  promised = Promise { ways: [way] }
+  100 * deals.count(deal => promised.is_kept_by(deal.hand(seat), :anvil)) / deals.size
+}
+
+// The seeds are fixed, since any sample is unlucky once in a while.
+test "whatever was promised, each way to keep it is imagined about as often as it's dealt" {
+  set_time_limit(120s)
+  var rng = random.new(each(0..40))
+  deal = Deal.shuffled(edit rng)
+  [idris, gwen, mair] = Seat.all[1..].map(seat => draw_promise(deal.hand(seat), edit rng))
+    else panic("three hands are hidden")
+  books = Books { us: book.parse("2A = {gwen}"), rivals: book.parse("1A = {idris}\n3A = {mair}") }
+  var ride = Ride(deal, books, :idris)
+  make_calls(edit ride, "1A 2A 3A")
+
+  promises = ride.auction.bids.map(bid => (bid.seat, books.meaning(bid)))
+  real = List.filled_by(1000, _ => redeal_until(deal, edit rng, dealt => {
+    promises.all(((seat, promised)) => promised.is_kept_by(dealt.hand(seat), :anvil))
+  }))
+
+  imagined = imagine(ride.view(), 500, edit rng)
+  for (seat, promised) in promises {
+    for way in promised.ways {
+      expect (percent_keeping(imagined, seat, way) - percent_keeping(real, seat, way)).abs() <= 6
+    }
   }
 }
