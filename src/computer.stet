@@ -8,8 +8,8 @@ import ./ride { Ride, View }
 import ./score
 import ./verses
 
-const searches = 20
-const onlooker_searches = 10
+const imagined_deals = 160
+const onlooker_deals = 80
 
 // A hum that tells the partner something may lead to a better one. These set how much of the way
 // to the best song it's expected to get the pair, by the bits of news that it carries.
@@ -35,8 +35,8 @@ pub fn choose(view: View, edit rng: random.Rng) -> Call {
   claim view.allows(result)
   claim if result is :hum(hum) { is_true_of(view.meaning(hum), view.hand, hum.tune) }
 
-  deals = inference.imagine(view, searches, edit rng)
-  onlookers = inference.imagine_as_onlooker(view, onlooker_searches, edit rng)
+  deals = inference.imagine(view, imagined_deals, edit rng)
+  onlookers = inference.imagine_as_onlooker(view, onlooker_deals, edit rng)
   outlooks = deals.map(deal => Tune.all.map(tune => {
     verses.most_verses(deal.pooled(view.auction.turn), tune)
   }))

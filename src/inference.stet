@@ -1,20 +1,20 @@
 // Guessing at hidden hands, by imagining deals that fit everything that either pair has promised.
 //
-// Dealing at random until one fits would take too long once a few promises are out. So each search
-// swaps hidden cards toward the promises, and then wanders among the deals that keep them.
+// Dealing at random until one fits would take too long once a few promises are out. So a crowd of
+// random deals is narrowed down in rounds. Each round drops those that are furthest from the
+// promises, and fills their places with variations on the rest. Steering each deal toward the
+// promises instead would favor a way to keep them that's near, however unlikely it is.
 import random
 import ./cards { Card, Deal, Seat, Tune, hand_size }
 import ./promise { Promise }
 import ./ride { View }
 
-const deals_per_search = 8
-const swaps_to_fit = 1500
-const swaps_to_settle = 60  // A deal that has only just come to fit would favor the barest hands.
-const swaps_between_deals = 20
+const swaps_per_round = 20
+const most_rounds_stuck = 10
 
 // Deals as the one whose turn it is might picture them. If none is found that keeps every promise,
 // as after a bluff, these are the ones that came closest.
-pub fn imagine(view: View, searches: Size, edit rng: random.Rng) -> List<Deal> {
+pub fn imagine(view: View, count: Size, edit rng: random.Rng) -> List<Deal> {
   seat = view.auction.turn
   var hidden = copy cards.deck
   for card in view.hand {
@@ -23,86 +23,99 @@ pub fn imagine(view: View, searches: Size, edit rng: random.Rng) -> List<Deal> {
 
   at = Int(seat) * hand_size
   start = Deal { cards: hidden[..at] + view.hand + hidden[at..] }
-  sample(Search(view, start, Seat.all.filter(other => other != seat)), searches, edit rng)
+  others = Seat.all.filter(other => other != seat)
+  sample(start, others.map(other => Hidden(view, other)), count, edit rng)
 }
 
 // Deals as someone who has heard the hums, but holds no cards, might picture them.
-pub fn imagine_as_onlooker(view: View, searches: Size, edit rng: random.Rng) -> List<Deal> {
-  sample(Search(view, Deal { cards: cards.deck }, Seat.all), searches, edit rng)
+pub fn imagine_as_onlooker(view: View, count: Size, edit rng: random.Rng) -> List<Deal> {
+  sample(Deal { cards: cards.deck }, Seat.all.map(seat => Hidden(view, seat)), count, edit rng)
 }
 
-fn sample(take search: Search, searches: Size, edit rng: random.Rng) -> List<Deal> {
-  var deals = List<Deal>(), closest = Int.max_value()
-  for _ in 0..searches {
-    search.restart(edit rng)
-    for _ in 0..swaps_to_fit {
-      if search.distance() == 0 { break }
-      search.try_swap(edit rng)
-    }
-
-    for _ in 0..swaps_to_settle { search.try_swap(edit rng) }
-    for _ in 0..deals_per_search {
-      for _ in 0..swaps_between_deals { search.try_swap(edit rng) }
-      if search.distance() < closest {
-        closest = search.distance()
-        deals.clear()
+fn sample(start: Deal, hands: [Hidden], count: Size, edit rng: random.Rng) -> List<Deal> {
+  var guesses = List.filled_by(count, _ => Guess(start, hands, edit rng)), rounds_stuck = 0
+  while rounds_stuck < most_rounds_stuck {
+    furthest = furthest_of(guesses)
+    if furthest == 0 { break }
+    if guesses.any(guess => guess.distance() < furthest) {
+      guesses.retain(guess => guess.distance() < furthest)
+      refill(edit guesses, hands, count, edit rng)
+      rounds_stuck = 0
+    } else {
+      // All are equally far, so each looks for a way to get closer.
+      for edit guess in guesses {
+        for _ in 0..swaps_per_round { guess.try_swap(hands, guess.distance(), edit rng) }
       }
 
-      if search.distance() == closest { deals.push(search.deal) }
+      rounds_stuck += 1
     }
   }
 
-  deals
+  guesses.map(guess => guess.deal)
+}
+
+// Adds variations on these guesses, none of them further from the promises than the furthest is.
+fn refill(edit guesses: List<Guess>, hands: [Hidden], count: Size, edit rng: random.Rng) {
+  survivors = guesses.size
+  furthest = furthest_of(guesses)
+  for _ in survivors..count {
+    var variation = guesses[rng.below(survivors)]
+    for _ in 0..swaps_per_round { variation.try_swap(hands, furthest, edit rng) }
+    guesses.push(variation)
+  }
+}
+
+fn furthest_of(guesses: [Guess]) -> Int {
+  guesses.map(guess => guess.distance()).max() else panic("at least one deal is imagined")
 }
 
 type Heard { promise: Promise, tune: Tune }
 
-// A hidden hand: what it has promised, and how far the imagined cards are from that.
-type Hidden { seat: Seat, heard: List<Heard>, distance: Int = 0 }
+// A hidden hand, and what it has promised.
+type Hidden { seat: Seat, heard: List<Heard> }
+
+fn Hidden.new(view: View, seat: Seat) -> Hidden {
+  bids = view.auction.bids.filter(bid => bid.seat == seat)
+  heard = bids.map(bid => Heard { promise: view.books.meaning(bid), tune: bid.hum.tune })
+  Hidden { seat, heard }
+}
 
 fn Hidden.distance_in(self, deal: Deal) -> Int {
   @heard.sum(heard => heard.promise.distance(deal.hand(@seat), heard.tune))
 }
 
-type Search { deal: Deal, hands: List<Hidden> }
-
-fn Search.new(view: View, deal: Deal, hidden_seats: [Seat]) -> Search {
-  hands = hidden_seats.map(seat => {
-    bids = view.auction.bids.filter(bid => bid.seat == seat)
-    heard = bids.map(bid => Heard { promise: view.books.meaning(bid), tune: bid.hum.tune })
-    Hidden { seat, heard }
-  })
-
-  Search { deal, hands }
-}
-
-fn Search.distance(self) -> Int { @hands.sum(hand => hand.distance) }
+// An imagined deal, and how far each hidden hand in it is from its promises.
+type Guess { deal: Deal, distances: List<Int> }
 
 // Deals the hidden cards afresh.
-fn Search.restart(edit self, edit rng: random.Rng) {
-  var loose = @hands.flat_map(hand => copy @deal.hand(hand.seat))
+fn Guess.new(take deal: Deal, hands: [Hidden], edit rng: random.Rng) -> Guess {
+  var loose = hands.flat_map(hand => copy deal.hand(hand.seat))
   rng.shuffle(edit loose)
   for at, card in loose {
-    @deal.cards[Int(@hands[at / hand_size].seat) * hand_size + at % hand_size] = card
+    deal.cards[Int(hands[at / hand_size].seat) * hand_size + at % hand_size] = card
   }
 
-  for edit hand in @hands { hand.distance = hand.distance_in(@deal) }
+  distances = hands.map(hand => hand.distance_in(deal))
+  Guess { deal, distances }
 }
 
-// Swaps two cards between hidden hands, unless that takes the deal further from the promises.
-fn Search.try_swap(edit self, edit rng: random.Rng) {
-  first = rng.below(@hands.size)
-  second = (first + 1 + rng.below(@hands.size - 1)) % @hands.size
-  from = Int(@hands[first].seat) * hand_size + rng.below(hand_size)
-  to = Int(@hands[second].seat) * hand_size + rng.below(hand_size)
+fn Guess.distance(self) -> Int { @distances.sum() }
+
+// Swaps two cards between hidden hands, unless the deal's distance would then be over the limit.
+fn Guess.try_swap(edit self, hands: [Hidden], limit: Int, edit rng: random.Rng) {
+  first = rng.below(hands.size)
+  second = (first + 1 + rng.below(hands.size - 1)) % hands.size
+  from = Int(hands[first].seat) * hand_size + rng.below(hand_size)
+  to = Int(hands[second].seat) * hand_size + rng.below(hand_size)
   @deal.cards.swap(from, to)
 
-  first_distance = @hands[first].distance_in(@deal)
-  second_distance = @hands[second].distance_in(@deal)
-  if first_distance + second_distance > @hands[first].distance + @hands[second].distance {
+  untouched = @distance() - @distances[first] - @distances[second]
+  first_distance = hands[first].distance_in(@deal)
+  second_distance = hands[second].distance_in(@deal)
+  if untouched + first_distance + second_distance > limit {
     @deal.cards.swap(from, to)
   } else {
-    @hands[first].distance = first_distance
-    @hands[second].distance = second_distance
+    @distances[first] = first_distance
+    @distances[second] = second_distance
   }
 }

@@ -10,8 +10,8 @@ fn keeps(deal: Deal, seat: Seat, promised: Str) -> Bool {
 test "imagined deals keep both pairs' promises, with the thinker's own hand and a whole deck" {
   var ride = sorted_ride("1* = 11+ this", "1* = 9+ this, 0 echoes"), rng = random.new(each(0..5))
   make_calls(edit ride, "1A 1B")
-  deals = imagine(ride.view(), 10, edit rng)
-  expect deals.size >= 40
+  deals = imagine(ride.view(), 80, edit rng)
+  expect deals.size == 80
   for deal in deals {
     expect keeps(deal, :you, "11+ anvil") and keeps(deal, :idris, "9+ bell, 0 echoes")
     expect deal.hand(:gwen) == ride.deal.hand(:gwen)
@@ -22,13 +22,13 @@ test "imagined deals keep both pairs' promises, with the thinker's own hand and 
 test "the rivals' promises tell you about your partner's hand" {
   var ride = sorted_ride("", "1D = 4 echoes", opener: :mair), rng = random.new(1)
   make_calls(edit ride, "1D")
-  expect imagine(ride.view(), 10, edit rng).all(deal => keeps(deal, :gwen, "0 echoes"))
+  expect imagine(ride.view(), 80, edit rng).all(deal => keeps(deal, :gwen, "0 echoes"))
 }
 
 test "imagined hands are about as likely as real ones" {
   var ride = sorted_ride("1A = 4+ this"), rng = random.new(1)
   make_calls(edit ride, "1A")
-  imagined = imagine_as_onlooker(ride.view(), 300, edit rng)
+  imagined = imagine_as_onlooker(ride.view(), 2400, edit rng)
   real =
     List.filled_by(6000, _ => Deal.shuffled(edit rng)).filter(deal => keeps(deal, :you, "4+ anvil"))
 
@@ -42,7 +42,7 @@ test "imagined hands are about as likely as real ones" {
 test "after an impossible bluff, the deals come as close as they can" {
   var ride = sorted_ride("1A = 9+ echoes"), rng = random.new(1)
   ride.bluff(hum("1A"))
-  deals = imagine(ride.view(), 5, edit rng)
+  deals = imagine(ride.view(), 40, edit rng)
   expect deals.size > 0 and deals.all(deal => keeps(deal, :you, "4 echoes"))
 }
 
@@ -50,15 +50,15 @@ test "a pass says nothing about a hand, and nor does a hum's height" {
   var rng = random.new(1), same_rng = random.new(1)
   var ride = sorted_ride("1* = 4+ this", "1* = 4+ this")
   make_calls(edit ride, each("- -", "- 7B", "6A 8D"))
-  expect imagine(ride.view(), 3, edit rng)
-    == imagine(sorted_ride("", opener: :gwen).view(), 3, edit same_rng)
+  expect imagine(ride.view(), 24, edit rng)
+    == imagine(sorted_ride("", opener: :gwen).view(), 24, edit same_rng)
 }
 
 test "imagined deals keep a seat's earlier promises too, each as it was meant at the time" {
   var ride = sorted_ride("open 1* = 7+ this\nreply 1* = 0 echoes\nreply 2* = 1 bell")
   var rng = random.new(1)
   make_calls(edit ride, "1A - 1C - 2A")
-  for deal in imagine(ride.view(), 10, edit rng) {
+  for deal in imagine(ride.view(), 80, edit rng) {
     expect keeps(deal, :you, "7+ anvil, 1 bell") and keeps(deal, :gwen, "0 echoes")
   }
 }
@@ -114,7 +114,7 @@ test "whatever was promised, each way to keep it is imagined about as often as i
     promises.all(((seat, promised)) => promised.is_kept_by(dealt.hand(seat), :anvil))
   }))
 
-  imagined = imagine(ride.view(), 500, edit rng)
+  imagined = imagine(ride.view(), 4000, edit rng)
   for (seat, promised) in promises {
     for way in promised.ways {
       expect (percent_keeping(imagined, seat, way) - percent_keeping(real, seat, way)).abs() <= 6

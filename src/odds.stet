@@ -6,12 +6,12 @@ import ./inference
 import ./ride { View }
 import ./verses
 
-const searches = 200
+const imagined_deals = 8000
 
 pub fn think(view: View) -> Text {
   // With its own random numbers, thinking doesn't change what the others go on to hum.
   var rng = random.new(0)
-  deals = inference.imagine(view, searches, edit rng)
+  deals = inference.imagine(view, imagined_deals, edit rng)
   seat = view.auction.turn
   var lines: List<Text> = [
     "Going by your cards and everyone's promises:",
