@@ -48,3 +48,14 @@ test "a book reads back as it was written" (lines: List<Line>) {
   for line in lines { _ = book.define(line) }
   expect parse(book.text()) == book
 }
+
+test "a raise line replaces a line for after a hum in the same tune" {
+  var book = parse("after 1B 2B = 6+ this")
+  expect book.define(parse_line("raise 2* = 2+ this")) == [parse_line("after 1B 2B = 6+ this")]
+  expect book.text() == "  raise 2* = 2+ this"
+}
+
+test "a raise to two always comes after a one, so a line for that replaces it" {
+  var book = parse("raise 2* = 3+ this")
+  expect book.define(parse_line("after 1* 2* = 1 echo")) == [parse_line("raise 2* = 3+ this")]
+}
