@@ -48,8 +48,23 @@ fn Hums.includes(self, other: Hums) -> Bool {
   @verses == other.verses and (@tune is none or @tune == other.tune)
 }
 
-// True only if this applies wherever the other does.
+// Hums rise, so none ever answers one that's as high.
+pub fn can_answer(hum: Hum, answering: Hum?) -> Bool {
+  answering is not some(partners) or hum.is_above(partners)
+}
+
+// In any ride, the wide occasion applies wherever the narrow one does.
+spec fn wholly_covers(wide: Occasion, narrow: Occasion) -> Bool {
+  every hum: Hum, answering: Hum? {
+    if can_answer(hum, answering) and covers(narrow, hum, answering) {
+      covers(wide, hum, answering)
+    }
+  }
+}
+
 pub fn Occasion.includes(self, other: Occasion) -> Bool {
+  claim result == wholly_covers(self, other)
+
   @hums.includes(other.hums) and match (@cue, other.cue) {
     (:always, _) | (:reply, :raise | :after(_)) => true
     (:after(wide), :after(narrow)) => wide.includes(narrow)
@@ -87,6 +102,11 @@ pub fn Book.define(edit self, line: Line) -> List<Line> {
         meaning_in(old @lines, hum, answering)
       }
   }
+
+  // Each line that it wholly covers is taken out and reported, and no other.
+  claim result == (old @lines).filter(earlier => line.occasion.includes(earlier.occasion))
+  claim @lines
+    == (old @lines).filter(earlier => not line.occasion.includes(earlier.occasion)) + [line]
 
   var kept = List<Line>(), replaced = List<Line>()
   for at, earlier in @lines {
