@@ -16,6 +16,7 @@
 - The book can be changed or rehearsed only at the pit bottom, before the cards are seen.
 - A pass promises nothing, and computer players infer nothing from it, or from a hum's height.
 - A new line removes each earlier line that it wholly covers, and says which.
+- A line that no ride could call for, such as `after 2A 1D` or `raise 1*`, is refused.
 - Computer players believe a bluff. If no deal that they find fits every promise, they go by those that come closest.
 - A computer player never outbids its own partner with a hum that it expects to lose points.
 - You open on the first ride, and the opener then moves round by one seat each ride. If all four pass, nobody scores, and the ride still counts.

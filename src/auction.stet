@@ -54,8 +54,12 @@ pub type Auction {
   pub readonly bids: List<Bid> = [],
   pub readonly passes: Size = 0,  // since the last hum
 }
-  // Every hum is higher than the one before.
+  // Every hum is higher than the one before, and so than the one that it answers.
   claim every at in 1..@bids.size { @bids[at].hum.is_above(@bids[at - 1].hum) }
+  claim every bid in @bids { rung(bid.hum) <= top_rung(self) }
+  claim every bid in @bids {
+    bid.answering is not some(partners) or bid.hum.is_above(partners)
+  }
 
 pub type Refusal = over | too_low(Hum)
 

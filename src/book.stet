@@ -9,7 +9,7 @@ pub data Hums { verses: Level, tune: Tune? }
 // What the partner has to have hummed for a line to apply.
 pub type Cue = always | open | reply | raise | after(Hums)
 
-pub data Occasion { cue: Cue, hums: Hums }
+pub data Occasion { cue: Cue, hums: Hums } where can_arise(cue, hums)
 pub data Line { occasion: Occasion, promise: Promise }
 
 pub type Book { pub readonly lines: List<Line> = [] }
@@ -44,13 +44,20 @@ spec fn names(hums: Hums, hum: Hum) -> Bool {
   hums.verses == hum.verses and (hums.tune is none or hums.tune == hum.tune)
 }
 
-fn Hums.includes(self, other: Hums) -> Bool {
-  @verses == other.verses and (@tune is none or @tune == other.tune)
+// Hums rise, so none ever answers one that's as high.
+fn can_answer(hum: Hum, answering: Hum?) -> Bool {
+  answering is not some(partners) or hum.is_above(partners)
 }
 
-// Hums rise, so none ever answers one that's as high.
-pub fn can_answer(hum: Hum, answering: Hum?) -> Bool {
-  answering is not some(partners) or hum.is_above(partners)
+// Whether any of these hums is high enough to follow that cue.
+fn can_arise(cue: Cue, hums: Hums) -> Bool {
+  highest = Hum { verses: hums.verses, tune: hums.tune else :drift }
+  match cue {
+    :always | :open => true
+    :reply => highest != Hum { verses: 1, tune: :anvil }
+    :raise => hums.verses > 1
+    :after(first) => highest.is_above(Hum { verses: first.verses, tune: first.tune else :anvil })
+  }
 }
 
 // In any ride, the wide occasion applies wherever the narrow one does.
@@ -65,11 +72,14 @@ spec fn wholly_covers(wide: Occasion, narrow: Occasion) -> Bool {
 pub fn Occasion.includes(self, other: Occasion) -> Bool {
   claim result == wholly_covers(self, other)
 
-  @hums.includes(other.hums) and match (@cue, other.cue) {
-    (:always, _) | (:reply, :raise | :after(_)) => true
-    (:after(wide), :after(narrow)) => wide.includes(narrow)
-    else => @cue == other.cue
-  }
+  auction.ladder.all(hum => {
+    @includes_at(other, hum, none)
+      and auction.ladder.all(partners => @includes_at(other, hum, partners))
+  })
+}
+
+fn Occasion.includes_at(self, other: Occasion, hum: Hum, answering: Hum?) -> Bool {
+  not (can_answer(hum, answering) and other.applies(hum, answering)) or @applies(hum, answering)
 }
 
 pub fn Book.new() -> Book { Book {} }
@@ -95,12 +105,14 @@ spec fn meaning_in(lines: [Line], hum: Hum, answering: Hum?) -> Promise {
 pub fn Book.define(edit self, line: Line) -> List<Line> {
   // The line takes effect wherever it applies, and no other meaning changes.
   claim every hum: Hum, answering: Hum? {
-    meaning_in(@lines, hum, answering)
-      == if line.occasion.applies(hum, answering) {
-        line.promise
-      } else {
-        meaning_in(old @lines, hum, answering)
-      }
+    if can_answer(hum, answering) {
+      meaning_in(@lines, hum, answering)
+        == if line.occasion.applies(hum, answering) {
+          line.promise
+        } else {
+          meaning_in(old @lines, hum, answering)
+        }
+    }
   }
 
   // Each line that it wholly covers is taken out and reported, and no other.
@@ -174,16 +186,24 @@ pub fn parse_line(text: Str) -> Line {
 
 pub fn parse_occasion(text: Str) -> Occasion {
   lower = text.lower_ascii()
-  match lower.words().list() {
-    [hums] => Occasion { cue: :always, hums: parse_hums(hums) }
-    ["open", hums] => Occasion { cue: :open, hums: parse_hums(hums) }
-    ["reply", hums] => Occasion { cue: :reply, hums: parse_hums(hums) }
-    ["raise", hums] => Occasion { cue: :raise, hums: parse_hums(hums) }
-    ["after", first, hums] => Occasion { cue: :after(parse_hums(first)), hums: parse_hums(hums) }
+  (cue, hums) = match lower.words().list() {
+    [word] => (Cue.always, parse_hums(word))
+    ["open", word] => (Cue.open, parse_hums(word))
+    ["reply", word] => (Cue.reply, parse_hums(word))
+    ["raise", word] => (Cue.raise, parse_hums(word))
+    ["after", first, word] => (Cue.after(parse_hums(first)), parse_hums(word))
     else => fail Unreadable {
       message: "Say which hums you mean, as in: 2B, open 1*, reply 2*, raise 3* or after 1A 1B",
     }
   }
+
+  if not can_arise(cue, hums) {
+    fail Unreadable {
+      message: "That can never come up, since a hum has to be above your partner's.",
+    }
+  }
+
+  Occasion { cue, hums }
 }
 
 fn parse_hums(word: Str) -> Hums {

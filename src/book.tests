@@ -59,3 +59,23 @@ test "a raise to two always comes after a one, so a line for that replaces it" {
   var book = parse("raise 2* = 3+ this")
   expect book.define(parse_line("after 1* 2* = 1 echo")) == [parse_line("raise 2* = 3+ this")]
 }
+
+test "an occasion is refused exactly when no ride could lead to it" {
+  written = [1, 2, 8].flat_map(level => ["A", "B", "C", "D", "*"].map(tune => "{level}{tune}"))
+  for first in written {
+    for second in written {
+      lowest = auction.ladder.find_where(hum => parse_hums(first).has(hum)) else panic("a hum")
+      if auction.ladder[lowest + 1..].any(hum => parse_hums(second).has(hum)) {
+        _ = parse_occasion("after {first} {second}")
+      } else {
+        expect parse_occasion("after {first} {second}") fails Unreadable { .. }
+      }
+    }
+  }
+
+  for text in ["raise 1*", "raise 1D", "reply 1A"] {
+    expect parse_occasion(text) fails Unreadable { .. }
+  }
+
+  for text in ["1A", "open 1A", "raise 2A", "reply 1B", "reply 1*"] { _ = parse_occasion(text) }
+}
