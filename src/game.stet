@@ -77,11 +77,15 @@ pub fn Game.respond(edit self, typed: Command) -> Text {
       and now.ride.auction.bids.starts_with(before.ride.auction.bids)
   }
 
+  claim before Game.settle(_, finished) {
+    if old @cage is some(before) { finished.deal == before.ride.deal }
+  }
+
   // Only a call or a bluff moves a ride on, and a call has to be an honest one.
   claim if old @cage is some(before) { moves_on(before.ride, typed) or identical(self, old self) }
   claim typed is :bluff(_) or Ride.bluff never called
 
-  // A hum that's allowed is made, and a line that's written at the pit bottom goes in the book.
+  // A hum that's allowed is made, whether the ride then goes on or ends.
   claim if old @cage is some(before)
       and @cage is some(now)
       and moves_on(before.ride, typed)
@@ -89,7 +93,22 @@ pub fn Game.respond(edit self, typed: Command) -> Text {
     now.ride.auction.bids.starts_with(before.ride.auction.bids + [before.ride.view().bid(hum)])
   }
 
-  claim if old @cage is none and typed is :change(:define(line)) { @books.us.lines.last() == line }
+  claim before Game.settle(_, finished) {
+    if old @cage is some(before) and typed is :call(:hum(hum)) | :bluff(hum) {
+      finished.auction.bids.starts_with(before.ride.auction.bids + [before.ride.view().bid(hum)])
+    }
+  }
+
+  // Writing a line takes out only those that it covers, and forgetting one takes out only that.
+  claim if old @cage is none and typed is :change(:define(line)) {
+    @books.us.lines
+      == (old @books).us.lines.filter(earlier => not line.occasion.includes(earlier.occasion))
+        + [line]
+  }
+
+  claim if old @cage is none and typed is :change(:forget(occasion)) {
+    @books.us.lines == (old @books).us.lines.filter(line => line.occasion != occasion)
+  }
 
   // Only settling a ride changes the score or the day, and no ride is counted twice or dropped.
   claim @rides_done == old @rides_done + Game.settle.calls.size and Game.settle.calls.size <= 1
@@ -206,6 +225,11 @@ fn Game.start_ride(edit self) -> Text {
   // "Your hand" is the player's.
   claim before screens.hand(shown) {
     any Cage.new(_, _, _) returned dealt { shown == dealt.ride.deal.hand(:you) }
+  }
+
+  // The ride that's played is the one that was dealt.
+  claim before Game.carry_on(_, _, played) {
+    any Cage.new(_, _, _) returned dealt { played.ride == dealt.ride }
   }
 
   cage = Cage(@seed, @rides_done, @books)
