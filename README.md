@@ -25,12 +25,12 @@ Between rides, type lines such as these. Your first book is a little worse than 
 
 The first says that any hum of four verses promises at least four cards that are of that tune or are echoes. `rehearse` plays your book against the rivals' for 4,000 rides, and says which is ahead. In the cage, type a hum or `pass`, or `think` to see the odds.
 
-Nothing is saved, but quitting prints your book if you changed it. Keep those lines in a file, and start with `cat my.book - | tmp/main`.
+Nothing is saved, but `quit` prints your book if you changed it (Ctrl-C doesn't). Keep those lines in a file, with no blank line among them, and start with `cat my.book - | tmp/main`.
 
 ## What's proved, and what's tested
 Proved, for every deal and every book:
 - **Promises.** No computer player's hum contradicts its hand under its pair's book, and the computer only chooses calls that are allowed. Nor does yours, unless you bluff. Each hum on offer to you would be accepted.
-- **Books.** A ride is played under the two books that the game holds. Yours changes only when you ask, and never during a ride, and the rivals' never changes. A hum means what the last line that covers it says, with `open`, `reply`, `raise` and `after` as the game explains them. A new line takes effect wherever it applies and changes no other meaning, and `forget` takes out just the line for that occasion.
+- **Books.** A ride is played under the two books that the game holds. Yours changes only when you ask, and never during a ride, and the rivals' never changes. A hum means what the last line that covers it says, with `open`, `reply`, `raise` and `after` as the game explains them. A new line takes effect wherever it applies and changes no other meaning. It takes out just the lines that it wholly covers, and `forget` takes out just the line for that occasion.
 - **The humming.** Every hum is higher than the one before, in the order 1A to 8D, and none is made twice. The turn goes round, and so does the opener. The humming ends after three passes, or four if nobody has hummed, and can't go on for ever. No computer calls in your place, and a refused call changes nothing.
 - **The song.** It's made of proper verses, borrowing only from the next tune, from cards that the top bidders hold. No other arrangement of those cards makes more verses. A deal shares out the whole deck, and doesn't change during the ride.
 - **Points.** The top bidders get the points exactly when they make at least the verses that they claimed, in the amounts above. Each ride is added once, to the total of the pair that scored. After six, the week goes to the pair with more points, and the totals start again.
@@ -42,6 +42,6 @@ Only tested:
 - What's printed, including the hands and the rows of verses at the surface, the standings, and the books that `book` and `rivals` list. A referee (src/referee.tests) plays whole weeks, and checks the printed lines against its own copy of the rules.
 - Reading commands, hums and meanings, and that a printed book can be typed back in.
 - That the deck has four of each card, that each ride gets a different deal, and that every hum that fits your hand is offered.
-- The computers' judgment and the odds from `think`, which come from a sample of imagined deals, and the figures of a rehearsal.
+- The computers' judgment and the odds from `think`, which come from a sample of imagined deals, and the figures of a rehearsal. The sample is compared with real deals, for promises drawn at random.
 
 Checked as the game runs: indexes and sums that the compiler hasn't proved safe, and that an imagined deal has 52 cards. A failure there stops the program.
