@@ -1,11 +1,9 @@
 # Notes
 
 ## Open questions
-- SPEC.md binds only the computer partner to the definitions. May the player break them? We say yes, but only on purpose, with `bluff`.
 - SPEC.md doesn't ask for saved games, so the program touches no files. Should a book of meanings be kept between runs? For now `quit` prints it in a form that can be typed back in, and Ctrl-C loses it.
 - Should Enter alone start a ride? It does, so a blank line in a piped book starts one, and the lines after it are refused.
 - What should `Bell openings/middles` count? Each side of a slash stands alone, so it's Bell openings and the middles of every tune. A player may mean only Bell's, and isn't warned.
-- Should computer players see through a bluff that can't be true? They believe as much of it as they can, even at the cost of an honest hum.
 
 ## Rules that must always hold
 1. My computer partner never hums something that its hand contradicts under my definitions. Nor do the rivals under theirs.
@@ -20,7 +18,8 @@
 - A pass promises nothing, and computer players infer nothing from it, or from a hum's height.
 - A new line removes each earlier line that it wholly covers, and says which.
 - A line that no ride could call for, such as `after 2A 1D` or `raise 1*`, is refused.
-- Computer players believe a bluff. If no deal that they find fits every promise, they go by those that come closest.
+- The player may break their own definitions, but only with `bluff`.
+- Computer players believe as much of a bluff as they can, even an impossible one, and even at the cost of an honest hum. If no deal that they find fits every promise, they go by those that come closest.
 - A computer player never outbids its own partner with a hum that it expects to lose points, counting on any better song that the hum may lead to.
 - You open on the first ride, and the opener then moves round by one seat each ride. If all four pass, nobody scores, and the ride still counts.
 - After Saturday the scores start again, and the book is kept. The end of input is the same as `quit`.
