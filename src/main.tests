@@ -49,3 +49,11 @@ test "the seed that's announced gives the same game again" with scenarios {
     expect run_command("--seed {rest.cut('.').0}", input: "ride\npass\n") == first
   })
 }
+
+test "a blank line in a pasted book deals no cards" with scenarios {
+  scenarios.run(main, autostart: false, () => {
+    shown = answers("clear\n1* = 4+ this\n\n2* = 5+ this\nbook\n")
+    expect not shown.contains("Your hand")
+    expect shown.contains("an earlier one):\n  1* = 4+ this\n  2* = 5+ this\n")
+  })
+}
