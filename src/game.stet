@@ -71,6 +71,12 @@ pub fn Game.respond(edit self, typed: Command) -> Text {
   // A book changes only when the player asks, and never once the cards are dealt.
   claim @books == old @books or (typed is :change(_) and old @cage is none)
 
+  // Cards are dealt just when the player asks for a ride at the pit bottom.
+  claim (Cage.new called) == (typed is :ride and old @cage is none)
+
+  // A blank line only repeats the prompt.
+  claim if typed is :blank { identical(self, old self) and result == @prompt() }
+
   // A ride keeps its cards and its hums until it's over.
   claim if old @cage is some(before) and @cage is some(now) {
     now.ride.deal == before.ride.deal
