@@ -2,7 +2,6 @@
 
 ## Open questions
 - SPEC.md doesn't ask for saved games, so the program touches no files. Should a book of meanings be kept between runs? For now `quit` prints it in a form that can be typed back in, and Ctrl-C loses it.
-- Should Enter alone start a ride? It does, so a blank line in a piped book starts one, and the lines after it are refused.
 - What should `Bell openings/middles` count? Each side of a slash stands alone, so it's Bell openings and the middles of every tune. A player may mean only Bell's, and isn't warned.
 
 ## Rules that must always hold
@@ -15,6 +14,7 @@
 
 ## Other rules
 - The book can be changed or rehearsed only at the pit bottom, before the cards are seen.
+- Only `ride` starts a ride. A blank line repeats the prompt.
 - A pass promises nothing, and computer players infer nothing from it, or from a hum's height.
 - A new line removes each earlier line that it wholly covers, and says which.
 - A line that no ride could call for, such as `after 2A 1D` or `raise 1*`, is refused.

@@ -25,7 +25,7 @@ Between rides, type lines such as these. Your first book is a little worse than 
 
 The first says that any hum of four verses promises at least four cards that are of that tune or are echoes. `rehearse` plays your book against the rivals' for 4,000 rides, and says which is ahead. In the cage, type a hum or `pass`, or `think` to see the odds.
 
-Nothing is saved, but `quit` prints your book if you changed it (Ctrl-C doesn't). Keep those lines in a file, with no blank line among them, and start with `cat my.book - | tmp/main`.
+Nothing is saved, but `quit` prints your book if you changed it (Ctrl-C doesn't). Keep those lines in a file, and start with `cat my.book - | tmp/main`.
 
 ## What's proved, and what's tested
 Proved, for every deal and every book:

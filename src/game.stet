@@ -157,7 +157,8 @@ fn Game.at_pit_bottom(edit self, typed: Command) -> Text {
   proved require @cage is none
 
   match typed {
-    :ride | :blank => @start_ride()
+    :ride => @start_ride()
+    :blank => @prompt()
     :rehearse => screens.report(rehearsal.rehearse(@books, @rehearsal_deals, rehearsal_seed))
     :change(change) => change_book(edit @books.us, change)
     else => "The cards haven't been dealt yet. Type ride."

@@ -175,3 +175,10 @@ test "a contradicted hum is refused with what it would have promised" {
   expect say(edit game, "5B")
     == "5B promises 2+ Bell, which you don't hold. To hum it anyway, type bluff 5B."
 }
+
+test "a blank line repeats the prompt, at the pit bottom and in the cage" {
+  var game = Game(1)
+  expect say(edit game, " ") == "\nMonday, at the pit bottom. Change your book, or type ride."
+  _ = say(edit game, "ride")
+  expect say(edit game, "").starts_with("Your turn: hum")
+}

@@ -63,7 +63,7 @@ pub const help = """
     bluff 2B       hum against your book    hums       what your hand can hum
     hand           see your cards again     think      the odds, from the hums so far
   At the pit bottom
-    ride           deal, and start up (or just press Enter)
+    ride           deal, and start up
     2B = 4+ Bell   write a meaning          forget 2B  take that line out
     clear          empty your book          starter    go back to the first book
     rehearse       try your book against the rivals', which takes some seconds

@@ -21,6 +21,7 @@ test "each line gets the game's answer, in any case and with any line ending" wi
     var game = Game(3), expected = ""
     for line in [
       "after 1a 2* = 4+ this/echoes, 0-1 next closes or 2 echoes",
+      "",
       "ride",
       "bluff 8d",
       "quit",
@@ -29,7 +30,7 @@ test "each line gets the game's answer, in any case and with any line ending" wi
     }
 
     expect answers(
-      "After 1A 2*\t= 4+ THIS/echoes, 0-1 next closes or 2 echoes\r\n\r\n BLUFF 8 Drift"
+      "After 1A 2*\t= 4+ THIS/echoes, 0-1 next closes or 2 echoes\r\n\r\nRide\n BLUFF 8 Drift"
     ) == expected
   })
 }
