@@ -182,3 +182,25 @@ test "a blank line repeats the prompt, at the pit bottom and in the cage" {
   _ = say(edit game, "ride")
   expect say(edit game, "").starts_with("Your turn: hum")
 }
+
+test "a slash that can be read only one way is written" {
+  var game = Game(1)
+  promised = each("3+ Bell/middles", "3+ Bell openings/echoes", "1+ Bell openings, 3+ middles")
+  expect say(edit game, "2B = {promised}") == "Written: 2B = {promised}"
+}
+
+test "each side of a slash counts just what it names" {
+  var game = Game(1)
+  for line in [
+    "2A = 2 Bell openings/Bell middles",
+    "2B = 4 middles/Bell openings",
+    "2C = 5 Canary openings/Bell",
+    "2D = 3+ Bell openings/Bell middles",
+    "ride",
+  ] {
+    _ = say(edit game, line)
+  }
+
+  offer = say(edit game, "hums")
+  expect ["2A", "2B", "2C", "2D"].filter(code => offer.contains(code)) == ["2A", "2B", "2C"]
+}

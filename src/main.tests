@@ -58,3 +58,19 @@ test "a blank line in a pasted book deals no cards" with scenarios {
     expect shown.contains("an earlier one):\n  1* = 4+ this\n  2* = 5+ this\n")
   })
 }
+
+test "a slash that could be read two ways is refused, and the book stays as it was" with scenarios {
+  scenarios.run(main, autostart: false, () => {
+    promised = each(
+      "3+ Bell openings/middles",
+      "3+ Bell/Canary openings",
+      "3+ this closes/echoes/openings",
+      "3+ Bell openings/fragments middles",
+      "1 echo or 3+ this/next closes",
+    )
+
+    (refusal, rest) = answers("2B = {promised}\nbook\n").cut('\n')
+    expect refusal.contains("could be read two ways")
+    expect rest == answers("book\n")
+  })
+}
