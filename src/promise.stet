@@ -8,7 +8,7 @@ pub type Tunes = every_tune | this | next | named(Tune)
 pub type Group = echoes | fragments(Tunes, Part?)
 
 pub type Count = Int where 0 <= it <= cards.hand_size
-pub type Groups = List<Group> where it.size > 0
+pub type Groups = List<Group> where it.size > 0 and reads_one_way(it)
 
 // The hand has from `low` to `high` cards that are in any of these groups.
 pub data Clause { low: Count, high: Count, groups: Groups } where low <= high
@@ -17,6 +17,21 @@ pub data Clause { low: Count, high: Count, groups: Groups } where low <= high
 pub data Promise { ways: List<List<Clause>> } where ways.size > 0
 
 pub const nothing = Promise { ways: [[]] }
+
+fn Group.names_tune(self) -> Bool { self is :fragments(:this | :next | :named(_), _) }
+fn Group.names_part(self) -> Bool { self is :fragments(_, some(_)) }
+fn Group.is_full(self) -> Bool { @names_tune() and @names_part() }
+fn Group.is_lone_tune(self) -> Bool { @names_tune() and not @names_part() }
+fn Group.is_lone_part(self) -> Bool { @names_part() and not @names_tune() }
+
+// A reader may carry a full group's tune on to a later part, as in "Bell openings/middles", or its
+// part back to an earlier tune, as in "Bell/Canary openings". This is true if there's no such pair.
+fn reads_one_way(groups: [Group]) -> Bool {
+  first = groups.find_where(group => group.is_full()) else return true
+  last = groups.find_last_where(group => group.is_full()) else return true
+  not groups[first..].any(group => group.is_lone_part())
+    and not groups[..last].any(group => group.is_lone_tune())
+}
 
 // Returns none if any tune will do.
 fn Tunes.resolve(self, hummed: Tune) -> Tune? {

@@ -55,3 +55,36 @@ test "a hand is no distance from a promise exactly when it keeps it" (
 ) {
   expect (promise.distance(any_hand, tune) == 0) == promise.is_kept_by(any_hand, tune)
 }
+
+// The sorts as a reader may take them, who lends a tune to the parts that follow it, and a part to
+// the tunes that come before it.
+fn as_misread(sorts: [Group]) -> List<Group> {
+  var taken = copy sorts
+  for at, sort in sorts {
+    :fragments(tunes, some(part)) = sort else continue
+    if tunes == :every_tune { continue }
+    for other in 0..sorts.size {
+      match sorts[other] {
+        :fragments(:every_tune, some(own)) if other > at => taken[other] = :fragments(tunes, own)
+        :fragments(own, none) if other < at and own != :every_tune =>
+          taken[other] = :fragments(own, part)
+        else => {}
+      }
+    }
+  }
+
+  taken
+}
+
+test "a count is accepted exactly when nobody could take it for another" (
+  first: Group,
+  others: List<Group>,
+) {
+  sorts = [first] + others
+  written = "3+ {sorts.map(sort => sort.text(none)).join("/")}"
+  if as_misread(sorts) == sorts {
+    expect parse(written).ways[0][0].groups == sorts
+  } else {
+    expect parse(written) fails Unreadable { .. }
+  }
+}
