@@ -2,7 +2,6 @@
 
 ## Open questions
 - SPEC.md doesn't ask for saved games, so the program touches no files. Should a book of meanings be kept between runs? For now `quit` prints it in a form that can be typed back in, and Ctrl-C loses it.
-- What should `Bell openings/middles` count? Each side of a slash stands alone, so it's Bell openings and the middles of every tune. A player may mean only Bell's, and isn't warned.
 
 ## Rules that must always hold
 1. My computer partner never hums something that its hand contradicts under my definitions. Nor do the rivals under theirs.

@@ -53,6 +53,11 @@ pub const meanings = """
     "this" is the tune that's hummed, and "next" is the one it borrows from.
     A slash counts several sorts together, a comma means and, and "or" gives
     another way to keep the promise. An echo is in no tune and no part.
+  A SLASH  mustn't leave a doubt. Within one count, a part with no tune can't come
+    anywhere after a sort that names both, nor a tune with no part anywhere before
+    one ("this" and "next" are tunes, and "fragments" isn't). These are refused:
+    Bell openings/middles   write Bell openings/Bell middles, or middles/Bell openings
+    Bell/Canary openings    write Bell openings/Canary openings, or Canary openings/Bell
   Where lines overlap, the later one wins. Any other hum promises nothing.
   Type rehearse to see how well your book does.
   """

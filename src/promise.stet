@@ -112,9 +112,13 @@ pub fn Promise.text(self, hummed: Tune? = none) -> Text {
 }
 
 fn Clause.text(self, hummed: Tune?) -> Text {
-  groups = @groups.map(group => group.text(hummed)).join("/")
+  groups = slashed(@groups, hummed)
   if @low == @high { return "{@low} {groups}" }
   if @high == cards.hand_size { "{@low}+ {groups}" } else { "{@low}-{@high} {groups}" }
+}
+
+fn slashed(groups: [Group], hummed: Tune? = none) -> Text {
+  groups.map(group => group.text(hummed)).join("/")
 }
 
 fn Group.text(self, hummed: Tune?) -> Text {
@@ -166,7 +170,38 @@ fn parse_clause(text: Str) -> Clause {
     }
   })
 
+  if not reads_one_way(groups) {
+    fail Unreadable {
+      message: "\"{slashed(groups)}\" could be read two ways. Write "
+        + "{slashed(in_safe_order(carried_over(groups)))}, or {slashed(in_safe_order(groups))}.",
+    }
+  }
+
   Clause { low, high, groups }
+}
+
+// Gives each lone part the tune of the nearest full group before it, and each lone tune the part of
+// the nearest one after it.
+fn carried_over(groups: [Group]) -> List<Group> {
+  var carried = copy groups, lent_tunes = Tunes.every_tune, lent_part: Part? = none
+  for at, group in groups {
+    :fragments(tunes, part) = group else continue
+    if group.is_full() { lent_tunes = tunes }
+    if group.is_lone_part() { carried[at] = :fragments(lent_tunes, part) }
+  }
+
+  for at, group in reverse groups {
+    :fragments(tunes, part) = group else continue
+    if group.is_full() { lent_part = part }
+    if group.is_lone_tune() { carried[at] = :fragments(tunes, lent_part) }
+  }
+
+  carried
+}
+
+// The same groups, with lone parts first and lone tunes last, so that they read only one way.
+fn in_safe_order(groups: [Group]) -> List<Group> {
+  groups.sorted_by(group => (group.is_lone_tune(), not group.is_lone_part()))
 }
 
 fn parse_range(text: Str) -> (Count, Count)? {

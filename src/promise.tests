@@ -88,3 +88,31 @@ test "a count is accepted exactly when nobody could take it for another" (
     expect parse(written) fails Unreadable { .. }
   }
 }
+
+fn refusal(promised: Str) -> Text {
+  _ = parse(promised) catch unreadable { return unreadable.message }
+  panic("it was accepted")
+}
+
+expect refusal("3+ bell openings / middles")
+  == "\"Bell openings/middles\" could be read two ways. "
+    + "Write Bell openings/Bell middles, or middles/Bell openings."
+
+expect refusal("3+ Bell/Canary openings")
+  .ends_with("Write Bell openings/Canary openings, or Canary openings/Bell.")
+
+expect refusal("1 echo or 3+ this closes/echoes/next middles/openings").ends_with(
+  "Write this closes/echoes/next middles/next openings, or openings/this closes/echoes/next middles."
+)
+
+test "a refusal offers two counts that can be written, and one counts each sort on its own" (
+  sorts: List<Group>,
+) {
+  if reads_one_way(sorts) { return }
+  message = refusal("3+ {slashed(sorts)}")
+  (_, some(offer)) = message.trim_suffix(".").cut_text("Write ") else panic("it offers some")
+  [carried, alone] = offer.split_text(", or ").map(count => parse("3+ {count}").ways[0][0].groups)
+    else panic("it offers two")
+  expect Set.of(alone) == Set.of(sorts)
+  expect carried.size == sorts.size and carried != alone
+}
