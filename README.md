@@ -27,7 +27,7 @@ The first says that any hum of four verses promises at least four cards that are
 
 A slash counts several sorts of card together, and is refused where it could be read two ways. Call a sort full if it names both a tune and a part, where `this` and `next` are tunes and `fragments` isn't. Within one count, a part with no tune can't come anywhere after a full sort, and a tune with no part can't come anywhere before one. So for `Bell openings/middles`, write `Bell openings/Bell middles` if you mean only Bell's, or `middles/Bell openings` if you mean every tune's. For `Bell/Canary openings`, write `Bell openings/Canary openings` or `Canary openings/Bell`.
 
-Nothing is saved, but `quit` prints your book if you changed it (Ctrl-C doesn't). Keep those lines in a file, and start with `cat my.book - | tmp/main`.
+Nothing is saved, but `quit` prints your book if you changed it (Ctrl-C doesn't). Keep those lines in a file, and start with `tmp/main --book my.book`.
 
 ## What's proved, and what's tested
 Proved, for every deal and every book:

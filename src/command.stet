@@ -1,4 +1,5 @@
 // The lines that the player can type.
+import printf
 import ./auction { Call, Hum }
 import ./book { Line, Occasion }
 import ./promise { Unreadable }
@@ -23,7 +24,9 @@ pub type Command =
 // A change to the player's book.
 pub type Change = define(Line) | forget(Occasion) | clear | starter
 
-pub fn parse(line: Str) -> Command {
+pub fn parse(text: Str) -> Command {
+  // An error may quote the line, so it mustn't be able to steer the terminal.
+  line = printf.replace_control_chars(text.replace("\t", " "))
   if auction.parse_hum(line.trim()) is some(hum) { return :call(:hum(hum)) }
   if line.has('=') { return :change(:define(book.parse_line(line))) }
   words = line.lower_ascii().words().map(word => "{word}")

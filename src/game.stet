@@ -51,11 +51,11 @@ pub type Game {
   }
   claim every method { @books.rivals == old @books.rivals and @seed == old @seed }
 
-pub fn Game.new(seed: Int) -> Game {
+pub fn Game.new(seed: Int, ours: Book = stock_books.starter()) -> Game {
   claim result.seed == seed and result.rides_done == result.our_points == result.their_points == 0
-  claim result.books.us == stock_books.starter() and result.books.rivals == stock_books.rivals()
+  claim result.books.us == ours and result.books.rivals == stock_books.rivals()
 
-  Game { seed, books: Books { us: stock_books.starter(), rivals: stock_books.rivals() } }
+  Game { seed, books: Books { us: ours, rivals: stock_books.rivals() } }
 }
 
 fn Game.day(self) -> Str { days[@rides_done % days.size] }

@@ -1,27 +1,28 @@
 // Humming in the Cage: a partnership bidding game, played a line at a time.
 import cli
 import io
-import printf
+import system
+import ./book { Book }
+import ./book_file
 import ./command
 import ./game { Game }
 import ./guide
+import ./stock_books
 
 // Humming in the Cage: a bidding game in which you write what your hums mean.
 data Options {
-  seed: Int?,  // the same seed deals the same cards
+  seed: Int?,       // the same seed deals the same cards
+  book: cli.File?,  // keep your book of meanings in this file
 }
 
-Options is cli.Cli { seed as "--seed N" }
+Options is cli.Cli { seed as "--seed N", book as "--book FILE" }
 
-fn play(seed: Int) {
-  var game = Game(seed), input = io.stdin()
+fn play(seed: Int, ours: Book) {
+  var game = Game(seed, ours), input = io.stdin()
   Console.print("{guide.welcome}\n(To get these deals again, use --seed {seed}.)\n{game.prompt()}")
   loop {
     line = input.read_line() else "quit".bytes
-
-    // An error may quote the line, so it mustn't be able to steer the terminal.
-    text = printf.replace_control_chars(line.utf8_lossy().replace("\t", " "))
-    typed = command.parse(text) catch unreadable {
+    typed = command.parse(line.utf8_lossy()) catch unreadable {
       Console.print(unreadable.message)
       continue
     }
@@ -33,6 +34,18 @@ fn play(seed: Int) {
 
 fn main() -> u8 {
   options = cli.read<Options>("humming") catch e { return cli.report(e) }
-  play(options.seed else Random.below(1_000_000)) catch e { return io.report(1, "humming: {e}") }
+  var ours = stock_books.starter()
+  if options.book is some(file) {
+    ours = book_file.load(file.path()) catch e {
+      return match e {
+        io.Error(failure) => io.report(1, "humming: {failure}")
+        book_file.BadLine(bad) =>
+          io.report(1, "humming: {file}: line {bad.number}: {system.unquoted_line(bad.reason)}")
+      }
+    }
+  }
+
+  seed = options.seed else Random.below(1_000_000)
+  play(seed, ours) catch e { return io.report(1, "humming: {e}") }
   0
 }

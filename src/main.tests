@@ -1,9 +1,11 @@
 // These tests run the real main on a simulated machine.
-import server/scenarios { CommandResult, run_command }
+import server/scenarios {
+  CommandResult, main_host, read_file, read_file_bytes, run_command, write_file,
+}
 
 // What the game prints after its welcome and first prompt.
-fn answers(input: Str) -> Text {
-  finished = run_command("--seed 3", input: input)
+fn answers(input: Str, options: Str = "") -> Text {
+  finished = run_command("--seed 3 {options}", input: input)
   expect finished.exit_code == 0 and finished.stderr == ""
   (_, some(rest)) = finished.stdout.cut_text("or type ride.\n") else panic("it prompts")
   rest
@@ -72,5 +74,70 @@ test "a slash that could be read two ways is refused, and the book stays as it w
     (refusal, rest) = answers("2B = {promised}\nbook\n").cut('\n')
     expect refusal.contains("could be read two ways")
     expect rest == answers("book\n")
+  })
+}
+
+const with_file = "--book my.book"
+const edited_file = "  clear\n  1B = 5+ Bell\n\n  1* = 4+ this\n  2* = 5+ this"
+
+// The lines that `book` lists when a new game starts with my.book.
+fn next_start() -> List<Text> {
+  var listed = List<Text>()
+  for line in answers("book\n", with_file).lines()[1..] {
+    meaning = line.strip_prefix("  ") else break
+    listed.push(meaning)
+  }
+
+  listed
+}
+
+fn first_book() -> List<Text> {
+  ["1* = 4+ this", "2* = 4+ this", "3* = 5+ this", "raise 2* = 3+ this", "raise 3* = 4+ this"]
+}
+
+test "until the file is made, the player has the first book" with scenarios {
+  scenarios.run(main, autostart: false, () => {
+    expect next_start() == first_book()
+    expect read_file("my.book") is none
+  })
+}
+
+test "the book is the file's meanings, and a ride leaves the file as it was" with scenarios {
+  scenarios.run(main, autostart: false, () => {
+    write_file("my.book", edited_file)
+    expect next_start() == ["1* = 4+ this", "2* = 5+ this"]
+    expect answers("ride\nbluff 8D\nquit\n", with_file).contains("Daylight.")
+    expect read_file("my.book") == edited_file
+  })
+}
+
+test "a file with a bad line stops the game, and is left as it was" with scenarios {
+  scenarios.run(main, autostart: false, () => {
+    (line, reason) = each(
+      (concat(["2* = lots"]), "A promise needs a number"),
+      (concat(["ride"]), "A book holds only meanings"),
+      (concat(["2B = 3+ Bell openings/middles"]), "Bell openings/Bell middles"),
+      (concat(["2B = 3+ \u{1b}[2J", [0xff]]), "I can't count"),
+    )
+
+    contents = concat(["1* = 4+ this\n\n", line, "\n"])
+    write_file("my.book", contents)
+    finished = run_command(with_file, input: "clear\n")
+    expect finished.exit_code == 1 and finished.stdout == ""
+    expect finished.stderr.contains("my.book") and finished.stderr.contains(": line 3: ")
+    expect finished.stderr.contains(reason) and not finished.stderr.has('\u{1b}')
+    expect read_file_bytes("my.book") == contents
+  })
+}
+
+test "a file that can't be read stops the game, and is left as it was" with scenarios {
+  scenarios.run(main, autostart: false, () => {
+    write_file("my.book", edited_file)
+    main_host().edit_disk(disk => { disk.denied = ["my.book"] })
+    expect run_command(with_file, input: "clear\n")
+      == CommandResult { exit_code: 1, stderr: "humming: \"my.book\": access is denied\n" }
+
+    main_host().edit_disk(disk => { disk.denied = [] })
+    expect read_file("my.book") == edited_file
   })
 }

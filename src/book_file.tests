@@ -1,0 +1,18 @@
+test "a file's meanings are taken as if typed in order into an empty book" {
+  expect parse("1B = 5+ Bell\r\n \t\r\n2*\t= 5+ THIS\r\n1* = 4+ this").text()
+    == "  2* = 5+ this\n  1* = 4+ this"
+}
+
+expect parse(each("", "\n\n", "clear", "\u{feff}\n CLEAR\nclear\n")) == Book()
+
+test "any other line is refused, with its number" {
+  line = each("clear", "starter", "forget 1*", "ride", "quit", "2B", "# mine", "2* = lots")
+  expect parse("1* = 4+ this\n\n{line}\n3* = lots") fails BadLine { number: 3, .. }
+}
+
+test "a line that's no meaning isn't answered as a mistyped command" {
+  expect parse(each("ride", "Good night.")) fails BadLine {
+    reason: "A book holds only meanings, as in: open 1* = 4+ this",
+    ..,
+  }
+}
