@@ -1,6 +1,7 @@
 // These tests run the real main on a simulated machine.
 import server/scenarios {
-  CommandResult, main_host, read_file, read_file_bytes, run_command, write_file,
+  CommandResult, HostProcess, becomes_true, start_command, main_host, read_file, read_file_bytes,
+  run_command, write_file,
 }
 
 // What the game prints after its welcome and first prompt.
@@ -139,5 +140,29 @@ test "a file that can't be read stops the game, and is left as it was" with scen
 
     main_host().edit_disk(disk => { disk.denied = [] })
     expect read_file("my.book") == edited_file
+  })
+}
+
+// Returns none if the game ends before it answers.
+fn ask(playing: HostProcess, line: Str) -> Text? {
+  seen = playing.stdout().size
+  playing.type_text("{line}\n")
+  expect becomes_true(1h, () => playing.stdout().size > seen or playing.exit_code() is not none)
+  if playing.stdout().size > seen { playing.stdout()[seen..] } else { none }
+}
+
+fn start_game() -> HostProcess {
+  playing = start_command("--seed 3 {with_file}")
+  expect becomes_true(1s, () => playing.stdout().ends_with("or type ride.\n"))
+  playing
+}
+
+test "a meaning that was answered outlasts Ctrl-C or a kill" with scenarios {
+  scenarios.run(main, autostart: false, () => {
+    playing = start_game()
+    expect ask(playing, "1D = 2+ echoes") == "Written: 1D = 2+ echoes\n"
+    playing.signal(each(:int, :kill))
+    expect playing.wait_for_exit(1s) is not none
+    expect next_start() == first_book() + ["1D = 2+ echoes"]
   })
 }
