@@ -58,6 +58,9 @@ pub fn Game.new(seed: Int, ours: Book = stock_books.starter()) -> Game {
   Game { seed, books: Books { us: ours, rivals: stock_books.rivals() } }
 }
 
+// The player's book.
+pub fn Game.book(self) -> Book { @books.us }
+
 fn Game.day(self) -> Str { days[@rides_done % days.size] }
 
 // What the game is waiting for.

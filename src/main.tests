@@ -1,8 +1,9 @@
 // These tests run the real main on a simulated machine.
 import server/scenarios {
-  CommandResult, HostProcess, becomes_true, start_command, main_host, read_file, read_file_bytes,
-  run_command, write_file,
+  CommandResult, HostProcess, becomes_true, power_loss, start_command, main_host, read_file,
+  read_file_bytes, run_command, write_file,
 }
+import ./command { Change }
 
 // What the game prints after its welcome and first prompt.
 fn answers(input: Str, options: Str = "") -> Text {
@@ -164,5 +165,50 @@ test "a meaning that was answered outlasts Ctrl-C or a kill" with scenarios {
     playing.signal(each(:int, :kill))
     expect playing.wait_for_exit(1s) is not none
     expect next_start() == first_book() + ["1D = 2+ echoes"]
+  })
+}
+
+fn listed(shown: Book) -> List<Text> { shown.lines.map(line => line.text()) }
+
+fn as_typed(change: Change) -> Text {
+  match change {
+    :define(line) => line.text()
+    :forget(occasion) => "forget {occasion.text()}"
+    :clear => "clear"
+    :starter => "starter"
+  }
+}
+
+// The game that's never stopped, and has no file, says what the book should be.
+test "any changes that were answered are there at the next start" (changes: List<Change>)
+    with scenarios {
+  scenarios.run(main, autostart: false, () => {
+    var unstopped = Game(3)
+    playing = start_game()
+    for change in changes {
+      expect ask(playing, as_typed(change)) == "{unstopped.respond(:change(change))}\n"
+    }
+
+    playing.signal(:kill)
+    expect next_start() == listed(unstopped.book())
+  })
+}
+
+test "whatever fails and when, the file is a whole book with each change that was saved"
+    with scenarios {
+  scenarios.run(main, autostart: false, () => {
+    var unstopped = Game(3), possible = [first_book()].map(lines => lines)
+    playing = start_game()
+    simulate(
+      () => for line in ["1D = 2+ echoes", "forget 3*", "clear", "2* = 5+ this", "starter"] {
+        _ = unstopped.respond(command.parse(line))
+        possible.push(listed(unstopped.book()))
+        answer = ask(playing, line) else break
+        if not answer.contains("wasn't saved") { possible = [listed(unstopped.book())] }
+      }
+    )
+
+    power_loss()
+    expect possible.has(next_start())
   })
 }
