@@ -1,7 +1,7 @@
 # Notes
 
 ## Open questions
-- SPEC.md doesn't ask for saved games, so the program touches no files. Should a book of meanings be kept between runs? For now `quit` prints it in a form that can be typed back in, and Ctrl-C loses it.
+None.
 
 ## Rules that must always hold
 1. My computer partner never hums something that its hand contradicts under my definitions. Nor do the rivals under theirs.
@@ -10,10 +10,16 @@
 4. We win the song exactly when we make the verses that we claimed.
 5. Computer players never see my cards, or each other's. They go by their own hand, the hums and the two published books.
 6. A hum means what its book said when the cards were dealt.
+7. However the game is stopped, even during a save, the `--book` file holds a whole book, with every change that the game has answered without reporting a failed save.
+8. Any book that the game saves or prints reads back with the same meaning for every hum.
+9. A file that the game couldn't read is left exactly as it was.
 
 ## Other rules
 - The book can be changed or rehearsed only at the pit bottom, before the cards are seen.
 - Only `ride` starts a ride. A blank line repeats the prompt.
+- A change that leaves the book the same, such as `starter` on the first book, is still saved. A refused one isn't, and that includes a `forget` that finds no line.
+- A save rewrites the whole file in the game's own spelling, without its blank lines. The file is read only at the start, so a save also overwrites any edit made to it during the game.
+- The game makes no folder for the file.
 - A pass promises nothing, and computer players infer nothing from it, or from a hum's height.
 - A new line removes each earlier line that it wholly covers, and says which.
 - A line that no ride could call for, such as `after 2A 1D` or `raise 1*`, is refused.

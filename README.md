@@ -27,12 +27,22 @@ The first says that any hum of four verses promises at least four cards that are
 
 A slash counts several sorts of card together, and is refused where it could be read two ways. Call a sort full if it names both a tune and a part, where `this` and `next` are tunes and `fragments` isn't. Within one count, a part with no tune can't come anywhere after a full sort, and a tune with no part can't come anywhere before one. So for `Bell openings/middles`, write `Bell openings/Bell middles` if you mean only Bell's, or `middles/Bell openings` if you mean every tune's. For `Bell/Canary openings`, write `Bell openings/Canary openings` or `Canary openings/Bell`.
 
-Nothing is saved, but `quit` prints your book if you changed it (Ctrl-C doesn't). Keep those lines in a file, and start with `tmp/main --book my.book`.
+## Keeping your book
+Start with `tmp/main --book my.book`, and each change to your book is saved there before it's answered, so Ctrl-C loses nothing. Scores and rides aren't saved.
+- Until the file exists, you have the first book. The file is made at your first change.
+- It has a meaning on each line, and you can edit it between games. The lines are taken as if typed in order into an empty book, so an empty file is an empty book. Blank lines are skipped, and so is a `clear` before the first meaning.
+- If it can't be read, or has any other line, the game says why, leaves it alone and exits with 1.
+- If a save fails, the game says so and goes on, and the next change tries again. `quit` says where the book is kept, or prints it if the last save failed.
+- If two games share a file, the last to save wins.
+
+Without `--book`, no file is touched. `quit` then prints your book if you changed it (Ctrl-C doesn't), in lines that you can paste back in or put in a file.
 
 ## What's proved, and what's tested
 Proved, for every deal and every book:
 - **Promises.** No computer player's hum contradicts its hand under its pair's book, and the computer only chooses calls that are allowed. Nor does yours, unless you bluff. Each hum on offer to you would be accepted.
 - **Books.** A ride is played under the two books that the game holds. Yours changes only when you ask, and never during a ride, and the rivals' never changes. A hum means what the last line that covers it says, with `open`, `reply`, `raise` and `after` as the game explains them. A new line takes effect wherever it applies and changes no other meaning. It takes out just the lines that it wholly covers, and `forget` takes out just the line for that occasion.
+- **Your book's file.** When a game with a file works out its answer to a command that changed your book, it has either saved that book or noted that the save failed. Only a command to change the book writes the file. No file is written unless it was read without a bad line at the start, or found missing.
+- **Dealing.** Only `ride` deals the cards. A blank line changes nothing, and is answered with the prompt.
 - **The humming.** Every hum is higher than the one before, in the order 1A to 8D, and none is made twice. The turn goes round, and so does the opener. The humming ends after three passes, or four if nobody has hummed, and can't go on for ever. No computer calls in your place, and a refused call changes nothing.
 - **The song.** It's made of proper verses, borrowing only from the next tune, from cards that the top bidders hold. No other arrangement of those cards makes more verses. A deal shares out the whole deck, and doesn't change during the ride.
 - **Points.** The top bidders get the points exactly when they make at least the verses that they claimed, in the amounts above. Each ride is added once, to the total of the pair that scored. After six, the week goes to the pair with more points, and the totals start again.
@@ -42,7 +52,8 @@ The proofs stop at the values that the game works out. They don't cover reading 
 
 Only tested:
 - What's printed, including the hands and the rows of verses at the surface, the standings, and the books that `book` and `rivals` list. A referee (src/referee.tests) plays whole weeks, and checks the printed lines against its own copy of the rules.
-- Reading commands, hums and meanings, and that a printed book can be typed back in.
+- Reading commands, hums, meanings and a book's file, including the rule about slashes, and that a saved or printed book reads back the same.
+- That `--book` puts the file to use, that a failed save is reported, and that the file holds a whole book with each saved change after a kill, a power cut or a disk fault.
 - That the deck has four of each card, that each ride gets a different deal, and that every hum that fits your hand is offered.
 - The computers' judgment and the odds from `think`, which come from a sample of imagined deals, and the figures of a rehearsal. The sample is compared with real deals, for promises drawn at random.
 

@@ -16,3 +16,14 @@ test "a line that's no meaning isn't answered as a mistyped command" {
     ..,
   }
 }
+
+test "a book that's saved, listed or printed on quitting reads back the same" (
+  changes: List<command.Change>,
+) {
+  var playing = Game(1)
+  for change in changes { _ = playing.respond(:change(change)) }
+  expect parse(contents(playing.book())) == playing.book()
+  for shown in [playing.respond(:book), playing.farewell_with_book()] {
+    expect parse(shown.lines().filter(line => line.starts_with("  ")).join("\n")) == playing.book()
+  }
+}

@@ -61,6 +61,13 @@ pub fn Game.new(seed: Int, ours: Book = stock_books.starter()) -> Game {
 // The player's book.
 pub fn Game.book(self) -> Book { @books.us }
 
+// Whether this is a change to the book that would be accepted, even one that leaves it the same.
+pub fn Game.accepts_change(self, typed: Command) -> Bool {
+  :change(change) = typed else return false
+  @cage is none
+    and (change is not :forget(occasion) or @books.us.lines.any(line => line.occasion == occasion))
+}
+
 fn Game.day(self) -> Str { days[@rides_done % days.size] }
 
 // What the game is waiting for.
@@ -73,6 +80,7 @@ pub fn Game.prompt(self) -> Text {
 pub fn Game.respond(edit self, typed: Command) -> Text {
   // A book changes only when the player asks, and never once the cards are dealt.
   claim @books == old @books or (typed is :change(_) and old @cage is none)
+  claim @books == old @books or (old self).accepts_change(typed)
 
   // Cards are dealt just when the player asks for a ride at the pit bottom.
   claim (Cage.new called) == (typed is :ride and old @cage is none)
@@ -151,7 +159,10 @@ fn listing(title: Str, shown: Book) -> Text {
 }
 
 fn Game.farewell(self) -> Text {
-  if @books.us == stock_books.starter() { return "Good night." }
+  if @books.us == stock_books.starter() { "Good night." } else { @farewell_with_book() }
+}
+
+pub fn Game.farewell_with_book(self) -> Text {
   lines = "  clear\n{@books.us.text()}".trim_end()
   "To use your book again, paste these lines in next time:\n{lines}\nGood night."
 }

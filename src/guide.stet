@@ -8,6 +8,7 @@ pub const welcome = """
   The shift is over. You and Gwen ride up with Idris and Mair, and both pairs
   want to lead the evening song. No talking in the cage: you can only hum.
   New here? Type rules. For the commands, type help.
+  To keep your book of meanings from game to game, start with --book FILE.
   """
 
 pub fn rules() -> Text {
@@ -75,4 +76,5 @@ pub const help = """
   At any time
     book           your meanings            rivals     Idris and Mair's
     meanings       how to write them        rules, help, quit
+  Start the game with --book FILE, and each change to your book is saved there.
   """

@@ -3,7 +3,7 @@ import cli
 import io
 import system
 import ./book { Book }
-import ./book_file
+import ./book_file { BookFile }
 import ./command
 import ./game { Game }
 import ./guide
@@ -17,7 +17,14 @@ data Options {
 
 Options is cli.Cli { seed as "--seed N", book as "--book FILE" }
 
-fn play(seed: Int, ours: Book) {
+// Nothing is saved unless the file was read, or was found to be missing.
+claim before io.save(path, _, _) {
+  any book_file.load(loaded) returned _ { loaded.bytes == path.bytes }
+}
+
+claim never uses files except [files.read, BookFile.respond]
+
+fn play(seed: Int, ours: Book, take file: BookFile?) {
   var game = Game(seed, ours), input = io.stdin()
   Console.print("{guide.welcome}\n(To get these deals again, use --seed {seed}.)\n{game.prompt()}")
   loop {
@@ -27,15 +34,22 @@ fn play(seed: Int, ours: Book) {
       continue
     }
 
-    Console.print(game.respond(typed))
+    answer = if edit file is some(kept) {
+      kept.respond(edit game, typed)
+    } else {
+      game.respond(typed)
+    }
+
+    Console.print(answer)
     if typed is :quit { return }
   }
 }
 
 fn main() -> u8 {
   options = cli.read<Options>("humming") catch e { return cli.report(e) }
-  var ours = stock_books.starter()
+  var ours = stock_books.starter(), kept: BookFile? = none
   if options.book is some(file) {
+    kept = BookFile { path: file.path() }
     ours = book_file.load(file.path()) catch e {
       return match e {
         io.Error(failure) => io.report(1, "humming: {failure}")
@@ -46,6 +60,6 @@ fn main() -> u8 {
   }
 
   seed = options.seed else Random.below(1_000_000)
-  play(seed, ours) catch e { return io.report(1, "humming: {e}") }
+  play(seed, ours, kept) catch e { return io.report(1, "humming: {e}") }
   0
 }

@@ -1,7 +1,7 @@
 // These tests run the real main on a simulated machine.
 import server/scenarios {
-  CommandResult, HostProcess, becomes_true, power_loss, start_command, main_host, read_file,
-  read_file_bytes, run_command, write_file,
+  CommandResult, HostProcess, becomes_true, power_loss, set_disk_fault, check_concurrent,
+  start_command, main_host, read_file, read_file_bytes, run_command, write_file,
 }
 import ./command { Change }
 
@@ -197,10 +197,10 @@ test "any changes that were answered are there at the next start" (changes: List
 test "whatever fails and when, the file is a whole book with each change that was saved"
     with scenarios {
   scenarios.run(main, autostart: false, () => {
-    var unstopped = Game(3), possible = [first_book()].map(lines => lines)
+    var unstopped = Game(3), possible: List<List<Text>> = [first_book()]
     playing = start_game()
     simulate(
-      () => for line in ["1D = 2+ echoes", "forget 3*", "clear", "2* = 5+ this", "starter"] {
+      () => for line in ["1D = 2+ echoes", "forget 3*", "clear", "starter", "2* = 5+ this"] {
         _ = unstopped.respond(command.parse(line))
         possible.push(listed(unstopped.book()))
         answer = ask(playing, line) else break
@@ -212,3 +212,84 @@ test "whatever fails and when, the file is a whole book with each change that wa
     expect possible.has(next_start())
   })
 }
+
+test "each kind of change is saved as plain lines, and quit says where" with scenarios {
+  scenarios.run(main, autostart: false, () => {
+    write_file("my.book", edited_file)
+    expect answers("clear\nquit\n", with_file)
+      == "Your book is empty now.\nYour book is kept in my.book.\nGood night.\n"
+    expect next_start() == []
+
+    _ = answers("starter\nforget 3*\nquit\n", with_file)
+    expect next_start()
+      == ["1* = 4+ this", "2* = 4+ this", "raise 2* = 3+ this", "raise 3* = 4+ this"]
+    expect read_file("my.book")
+      == "1* = 4+ this\n2* = 4+ this\nraise 2* = 3+ this\nraise 3* = 4+ this\n"
+  })
+}
+
+test "a change that's refused saves nothing, and one that leaves the book the same is saved"
+    with scenarios {
+  scenarios.run(main, autostart: false, () => {
+    _ = answers("forget 8D\n2B = 3+ Bell/Canary openings\nride\nclear\n1A = 1 echo\n", with_file)
+    expect read_file("my.book") is none
+
+    _ = answers(each("starter", "raise 3* = 4+ this"), with_file)
+    expect read_file("my.book") == first_book().join("\n") + "\n"
+  })
+}
+
+test "after a failed save the game goes on, and quit prints the book" with scenarios {
+  scenarios.run(main, autostart: false, () => {
+    (written, rest) = answers("1D = 2+ echoes\nbook\nquit\n", "--book nowhere/my.book").cut('\n')
+    expect written == "Written: 1D = 2+ echoes"
+    (warning, shown) = (rest else "").cut('\n')
+    expect warning.starts_with("Your book wasn't saved") and warning.contains("nowhere/my.book")
+    expect shown == answers("1D = 2+ echoes\nbook\nquit\n").cut('\n').1
+  })
+}
+
+test "even the first book is printed if it wasn't saved, until another change is" with scenarios {
+  scenarios.run(main, autostart: false, () => {
+    write_file("my.book", edited_file)
+    playing = start_game()
+    set_disk_fault(:full)
+    expect (ask(playing, "starter") else "").contains("wasn't saved")
+    expect read_file("my.book") == edited_file
+
+    set_disk_fault(:ok)
+    if each(false, true) {
+      expect ask(playing, "1D = 2+ echoes") == "Written: 1D = 2+ echoes\n"
+      expect ask(playing, "quit") == "Your book is kept in my.book.\nGood night.\n"
+      expect next_start() == first_book() + ["1D = 2+ echoes"]
+    } else {
+      expect (ask(playing, "quit") else "").contains("  clear\n  {first_book().join("\n  ")}\n")
+      expect read_file("my.book") == edited_file
+    }
+  })
+}
+
+test "of two games that share a file, the last to save wins" with scenarios {
+  scenarios.run(main, autostart: false, () => {
+    first = start_game()
+    second = start_game()
+    _ = ask(first, "1A = 1 echo")
+    _ = ask(second, "1D = 2+ echoes")
+    _ = ask(first, "quit")
+    expect next_start() == first_book() + ["1D = 2+ echoes"]
+  })
+}
+
+test "two games that save at the same time leave one's whole book" with scenarios {
+  scenarios.run(main, autostart: false, () => {
+    arguments = "--seed 3 {with_file}"
+    check_concurrent(
+      arguments,
+      arguments,
+      first_input: "starter\n",
+      second_input: "clear\n1A = 1 echo\n",
+    )
+  })
+}
+
+expect guide.welcome.contains("--book FILE") and guide.help.contains("--book FILE")

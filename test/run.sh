@@ -22,3 +22,24 @@ test "$code" = 2
 # Meanings matter: a book with none loses a full rehearsal.
 printf 'clear\nrehearse\n' | "$PROGRAM" > out
 grep -q 'Your book is behind' out
+
+# A meaning that has been answered is in the book's file, even if the game is then killed.
+mkfifo typed
+"$PROGRAM" --book my.book < typed > out &
+exec 3> typed
+echo '1D = 2+ echoes' >&3
+for _ in $(seq 600); do grep -q Written out && break; sleep 0.1; done
+kill -KILL $!
+wait $! 2> err || true
+exec 3>&-
+test "$(tail -n 1 my.book)" = '1D = 2+ echoes'
+
+# A book with a line for every hum after every lower one is read and saved whole.
+lower=
+for hum in $(for level in $(seq 8); do echo "${level}A ${level}B ${level}C ${level}D"; done); do
+  for partners in $lower; do echo "after $partners $hum = 4+ this/echoes"; done
+  lower="$lower $hum"
+done > large.book
+{ cat large.book; echo 'open 1A = 0 echoes'; } > expected
+echo 'open 1A = 0 echoes' | "$PROGRAM" --book large.book > out
+cmp large.book expected
