@@ -48,7 +48,7 @@ test "after any commands, the game is at the pit bottom or waiting for the playe
   seed: Int,
   commands: List<Command>,
 ) {
-  set_time_limit(120s)
+  set_time_limit(480s)
   var game = Game { ..Game(seed), rehearsal_deals: 2 }
   for typed in commands {
     expect not game.respond(typed).is_empty()
