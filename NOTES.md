@@ -1,7 +1,7 @@
 # Notes
 
 ## Open questions
-None.
+- Should a `--book` file be allowed to hold the two sentences that `quit` prints around a book? We take "a book that `quit` printed" to be the indented lines, so those sentences are refused like any other line.
 
 ## Rules that must always hold
 1. My computer partner never hums something that its hand contradicts under my definitions. Nor do the rivals under theirs.

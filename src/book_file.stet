@@ -56,6 +56,8 @@ fn contents(kept: Book) -> Text { kept.lines.map(line => "{line.text()}\n").join
 // Until the file is made, the player has the first book.
 pub fn load(path: Path) -> Book {
   claim never uses files except [files.read]
+
+  // A file that's there and can't be read, or has a bad line, is never taken for a book.
   claim if succeeds {
     io.read returned _ or io.read failed io.Error { reason: :missing, .. }
   }

@@ -1,7 +1,7 @@
 // These tests run the real main on a simulated machine.
 import server/scenarios {
-  CommandResult, HostProcess, becomes_true, power_loss, set_disk_fault, check_concurrent,
-  start_command, main_host, read_file, read_file_bytes, run_command, write_file,
+  CommandResult, HostProcess, becomes_true, check_concurrent, main_host, power_loss, read_file,
+  read_file_bytes, run_command, set_disk_fault, start_command, write_file,
 }
 import ./command { Change }
 
