@@ -15,7 +15,7 @@ pub type Command =
   | hums
   | think
   | call(Call)
-  | bluff(Hum)
+  | bluff(Call)
   | book
   | rivals
   | rehearse
@@ -43,7 +43,8 @@ pub fn parse(text: Str) -> Command {
     ["think"] => :think
     ["pass" | "p"] => :call(:pass)
     ["hum", ..] => :call(:hum(parse_hum(rest)))
-    ["bluff", ..] => :bluff(parse_hum(rest))
+    ["bluff", "pass" | "p"] => :bluff(:pass)
+    ["bluff", ..] => :bluff(:hum(parse_hum(rest)))
     ["book"] => :book
     ["rivals"] => :rivals
     ["rehearse"] => :rehearse
@@ -72,6 +73,7 @@ test parse {
   "hums"     => :hums
   "Think"    => :think
   "p"        => :call(:pass)
+  "bluff p"  => :bluff(:pass)
   "rivals"   => :rivals
   "rehearse" => :rehearse
 }

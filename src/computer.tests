@@ -20,7 +20,7 @@ test "the partner passes if its hand contradicts every hum" {
 
 test "the partner acts on what a hum promised, and not on the cards behind it" {
   var ride = sorted_ride("1A = 4 echoes, 2 canary, 7 drift"), rng = random.new(1)
-  ride.bluff(hum("1A"))
+  ride.bluff(:hum(hum("1A")))
   make_calls(edit ride, "-")
   expect choose(ride.view(), edit rng) == :hum(hum("8C"))
 }

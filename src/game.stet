@@ -106,12 +106,12 @@ pub fn Game.respond(edit self, typed: Command) -> Text {
   claim if old @cage is some(before)
       and @cage is some(now)
       and moves_on(before.ride, typed)
-      and typed is :call(:hum(hum)) | :bluff(hum) {
+      and typed is :call(:hum(hum)) | :bluff(:hum(hum)) {
     now.ride.auction.bids.starts_with(before.ride.auction.bids + [before.ride.view().bid(hum)])
   }
 
   claim before Game.settle(_, finished) {
-    if old @cage is some(before) and typed is :call(:hum(hum)) | :bluff(hum) {
+    if old @cage is some(before) and typed is :call(:hum(hum)) | :bluff(:hum(hum)) {
       finished.auction.bids.starts_with(before.ride.auction.bids + [before.ride.view().bid(hum)])
     }
   }
@@ -148,7 +148,7 @@ pub fn Game.respond(edit self, typed: Command) -> Text {
 fn moves_on(current: Ride, typed: Command) -> Bool {
   match typed {
     :call(call) => current.view().allows(call)
-    :bluff(hum) => current.auction.refusal(:hum(hum)) is none
+    :bluff(call) => current.auction.refusal(call) is none
     else => false
   }
 }
@@ -217,9 +217,9 @@ fn Game.in_cage(edit self, typed: Command) -> Text {
 
       @carry_on(screens.call(cage.ride, :you, call), cage)
     }
-    :bluff(hum) => {
-      cage.ride.bluff(hum) catch refusal { return explain(refusal) }
-      @carry_on(screens.call(cage.ride, :you, :hum(hum)), cage)
+    :bluff(call) => {
+      cage.ride.bluff(call) catch refusal { return explain(refusal) }
+      @carry_on(screens.call(cage.ride, :you, call), cage)
     }
     :change(_) =>
       "The books were published when the cage left. You can write again after this ride."

@@ -204,3 +204,11 @@ test "each side of a slash counts just what it names" {
   offer = say(edit game, "hums")
   expect ["2A", "2B", "2C", "2D"].filter(code => offer.contains(code)) == ["2A", "2B", "2C"]
 }
+
+test "bluff pass is just a pass" {
+  var bluffed = Game(1), passed = Game(1)
+  expect say(edit bluffed, "bluff pass") == say(edit passed, "pass")
+  expect say(edit bluffed, "ride") == say(edit passed, "ride")
+  expect say(edit bluffed, "bluff pass") == say(edit passed, "pass")
+  expect bluffed.cage?.ride == passed.cage?.ride
+}

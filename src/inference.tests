@@ -41,7 +41,7 @@ test "imagined hands are about as likely as real ones" {
 
 test "after an impossible bluff, the deals come as close as they can" {
   var ride = sorted_ride("1A = 9+ echoes"), rng = random.new(1)
-  ride.bluff(hum("1A"))
+  ride.bluff(:hum(hum("1A")))
   deals = imagine(ride.view(), 40, edit rng)
   expect deals.size > 0 and deals.all(deal => keeps(deal, :you, "4 echoes"))
 }

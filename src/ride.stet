@@ -75,13 +75,13 @@ pub fn View.allows(self, call: Call) -> Bool {
   @auction.refusal(call) is none and (call is not :hum(hum) or @is_honest(hum))
 }
 
-// Makes a hum for the player, whatever it promises.
-pub fn Ride.bluff(edit self, hum: Hum) {
+// Makes a call for the player, whatever their hand holds.
+pub fn Ride.bluff(edit self, call: Call) {
   require @auction.turn == :you
-  claim succeeds == ((old @auction).refusal(:hum(hum)) is none)
-  claim if fails { self == old self } else { auction.is_after(@auction, old @auction, :hum(hum)) }
+  claim succeeds == ((old @auction).refusal(call) is none)
+  claim if fails { self == old self } else { auction.is_after(@auction, old @auction, call) }
 
-  @auction.call(:hum(hum))
+  @auction.call(call)
 }
 
 pub data Song { top: Bid, verses: List<Verse>, award: Award }

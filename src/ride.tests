@@ -12,8 +12,8 @@ test "each pair is held to its own book" {
 test "the player may bluff, but not with a hum that's too low" {
   var ride = sorted_ride("2* = 4+ this", opener: :mair)
   make_calls(edit ride, "2B")
-  expect ride.bluff(hum("2A")) fails :too_low(_)
-  ride.bluff(hum("2D"))
+  expect ride.bluff(:hum(hum("2A"))) fails :too_low(_)
+  ride.bluff(:hum(hum("2D")))
   expect ride.auction.top()?.hum == hum("2D")
 }
 
