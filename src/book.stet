@@ -1,7 +1,8 @@
 // A pair's published meanings. Each line, such as "open 1* = 4+ this", says what some hums promise.
 import ./auction { Hum, Level }
 import ./cards { Tune }
-import ./promise { Promise, Unreadable }
+import ./meaning { Meaning }
+import ./promise { Unreadable }
 
 // One hum, or with no tune, all four at a level.
 pub data Hums { verses: Level, tune: Tune? }
@@ -10,7 +11,7 @@ pub data Hums { verses: Level, tune: Tune? }
 pub type Cue = always | open | reply | raise | after(Hums)
 
 pub data Occasion { cue: Cue, hums: Hums } where can_arise(cue, hums)
-pub data Line { occasion: Occasion, promise: Promise }
+pub data Line { occasion: Occasion, meaning: Meaning }
 
 pub type Book { pub readonly lines: List<Line> = [] }
   // No two lines are for the same occasion, so forgetting one leaves no twin behind.
@@ -85,19 +86,19 @@ fn Occasion.includes_at(self, other: Occasion, hum: Hum, answering: Hum?) -> Boo
 pub fn Book.new() -> Book { Book {} }
 
 // Where lines overlap, the later one wins. A hum that no line covers promises nothing.
-pub fn Book.meaning(self, hum: Hum, answering: Hum?) -> Promise {
+pub fn Book.meaning(self, hum: Hum, answering: Hum?) -> Meaning {
   claim result == meaning_in(@lines, hum, answering)
 
   for line in reverse @lines {
-    if line.occasion.applies(hum, answering) { return line.promise }
+    if line.occasion.applies(hum, answering) { return line.meaning }
   }
 
-  promise.nothing
+  meaning.nothing
 }
 
-spec fn meaning_in(lines: [Line], hum: Hum, answering: Hum?) -> Promise {
-  last = lines.last() else return promise.nothing
-  if last.occasion.applies(hum, answering) { return last.promise }
+spec fn meaning_in(lines: [Line], hum: Hum, answering: Hum?) -> Meaning {
+  last = lines.last() else return meaning.nothing
+  if last.occasion.applies(hum, answering) { return last.meaning }
   meaning_in(lines[..lines.size - 1], hum, answering)
 }
 
@@ -108,7 +109,7 @@ pub fn Book.define(edit self, line: Line) -> List<Line> {
     if can_answer(hum, answering) {
       meaning_in(@lines, hum, answering)
         == if line.occasion.applies(hum, answering) {
-          line.promise
+          line.meaning
         } else {
           meaning_in(old @lines, hum, answering)
         }
@@ -166,7 +167,7 @@ pub fn Occasion.text(self) -> Text {
   cue + @hums.text()
 }
 
-pub fn Line.text(self) -> Text { "{@occasion.text()} = {@promise.text()}" }
+pub fn Line.text(self) -> Text { "{@occasion.text()} = {@meaning.text()}" }
 
 // Writes the book as `parse` reads it.
 pub fn Book.text(self) -> Text { @lines.map(line => "  {line.text()}").join("\n") }
@@ -178,10 +179,10 @@ pub fn parse(text: Str) -> Book {
 }
 
 pub fn parse_line(text: Str) -> Line {
-  (occasion, some(promised)) = text.cut('=')
+  (occasion, some(meant)) = text.cut('=')
     else fail Unreadable { message: "A meaning looks like this: open 1* = 4+ this" }
 
-  Line { occasion: parse_occasion(occasion), promise: promise.parse(promised) }
+  Line { occasion: parse_occasion(occasion), meaning: meaning.parse(meant) }
 }
 
 pub fn parse_occasion(text: Str) -> Occasion {

@@ -33,7 +33,7 @@ pub fn take_turn(edit ride: Ride, edit rng: random.Rng) -> Call {
 pub fn choose(view: View, edit rng: random.Rng) -> Call {
   require not view.auction.is_over()
   claim view.allows(result)
-  claim if result is :hum(hum) { is_true_of(view.meaning(hum), view.hand, hum.tune) }
+  claim if result is :hum(hum) { is_true_of(view.meaning(hum).promise, view.hand, hum.tune) }
 
   deals = inference.imagine(view, imagined_deals, edit rng)
   onlookers = inference.imagine_as_onlooker(view, onlooker_deals, edit rng)
@@ -97,7 +97,7 @@ fn best_gain_from(bid: Bid, outlook: [Size]) -> Int {
 
 // How many bits the hum's promise adds to what's already known of this hand.
 fn news(view: View, hum: Hum, onlookers: [Deal]) -> F64 {
-  promised = view.meaning(hum)
+  promised = view.meaning(hum).promise
   keeping = onlookers.count(deal => promised.is_kept_by(deal.hand(view.auction.turn), hum.tune))
   (F64(onlookers.size + 1) / F64(keeping + 1)).log2()
 }

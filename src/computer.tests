@@ -65,7 +65,8 @@ test "under any book, the humming ends and every promise is kept" (
   var ride = Ride(Deal.shuffled(edit rng), Books { us: ours, rivals: Book() }, opener)
   finish(edit ride, edit rng)
   for bid in ride.auction.bids.filter(bid => bid.seat.pair == :us) {
-    expect ours.meaning(bid.hum, bid.answering).distance(ride.deal.hand(bid.seat), bid.hum.tune)
+    expect ours.meaning(bid.hum, bid.answering).promise
+        .distance(ride.deal.hand(bid.seat), bid.hum.tune)
       == 0
   }
 }

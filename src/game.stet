@@ -236,7 +236,7 @@ fn explain(refusal: auction.Refusal) -> Text {
 }
 
 fn explain_contradiction(current: Ride, hum: auction.Hum) -> Text {
-  "{hum.code()} promises {current.view().meaning(hum).text(hum.tune)}, which you don't hold. "
+  "{hum.code()} promises {current.view().meaning(hum).describe(hum.tune)}, which you don't hold. "
     + "To hum it anyway, type bluff {hum.code()}."
 }
 

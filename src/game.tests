@@ -1,4 +1,4 @@
-import ./helpers { make_calls, sorted_ride }
+import ./helpers { echo_line, make_calls, sorted_ride }
 import ./verses
 
 fn say(edit game: Game, line: Str) -> Text { game.respond(command.parse(line)) }
@@ -211,4 +211,26 @@ test "bluff pass is just a pass" {
   expect say(edit bluffed, "ride") == say(edit passed, "ride")
   expect say(edit bluffed, "bluff pass") == say(edit passed, "pass")
   expect bluffed.cage?.ride == passed.cage?.ride
+}
+
+// The first ride of a game in which this line has been added to the first book.
+fn riding_with(line: Str, seed: Int) -> Game {
+  var game = Game(seed)
+  _ = say(edit game, line)
+  _ = say(edit game, "ride")
+  game
+}
+
+test "a hum that asks is offered and shown with its question, even if it promises nothing" {
+  var game = riding_with(echo_line, 1)
+  offer = say(edit game, each("", "hums"))
+  expect offer.contains("    1A would promise nothing (asks 0 echoes; 1 echoes)\n")
+  expect offer.contains("Promising nothing: 4A ")
+  expect say(edit game, "1A")
+    .starts_with("  You    1 Anvil   promises nothing (asks 0 echoes; 1 echoes)\n")
+}
+
+test "a contradicted hum is refused with its question too" {
+  var game = riding_with("1* = 4+ this ask 3 this; 4+ next", 1)
+  expect say(edit game, "1D").starts_with("1D promises 4+ Drift (asks 3 Drift; 4+ Anvil), which")
 }

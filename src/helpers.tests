@@ -3,6 +3,8 @@ import ./book
 import ./cards { Deal, Seat }
 import ./ride { Books, Ride }
 
+pub const echo_line = "open 1A = nothing ask 0 echoes; 1 echo"
+
 pub fn hum(code: Str) -> Hum { auction.parse_hum(code) else panic("not a hum") }
 
 // A ride with an unshuffled deck. You hold twelve Anvils and a Bell, Idris eleven Bells and two

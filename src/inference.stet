@@ -76,7 +76,7 @@ type Hidden { seat: Seat, heard: List<Heard> }
 
 fn Hidden.new(view: View, seat: Seat) -> Hidden {
   bids = view.auction.bids.filter(bid => bid.seat == seat)
-  heard = bids.map(bid => Heard { promise: view.books.meaning(bid), tune: bid.hum.tune })
+  heard = bids.map(bid => Heard { promise: view.books.meaning(bid).promise, tune: bid.hum.tune })
   Hidden { seat, heard }
 }
 

@@ -109,7 +109,7 @@ test "whatever was promised, each way to keep it is imagined about as often as i
   var ride = Ride(deal, books, :idris)
   make_calls(edit ride, "1A 2A 3A")
 
-  promises = ride.auction.bids.map(bid => (bid.seat, books.meaning(bid)))
+  promises = ride.auction.bids.map(bid => (bid.seat, books.meaning(bid).promise))
   real = List.filled_by(1000, _ => redeal_until(deal, edit rng, dealt => {
     promises.all(((seat, promised)) => promised.is_kept_by(dealt.hand(seat), :anvil))
   }))

@@ -293,3 +293,40 @@ test "two games that save at the same time leave one's whole book" with scenario
 }
 
 expect guide.welcome.contains("--book FILE") and guide.help.contains("--book FILE")
+
+test "a question that's badly put is refused, and the book stays as it was" with scenarios {
+  scenarios.run(main, autostart: false, () => {
+    (meant, reason) = each(
+      ("ask 0 echoes", "promises before it asks"),
+      ("nothing ask", "none of them empty"),
+      ("nothing ask 0 echoes;; 1 echo", "none of them empty"),
+      ("nothing ask 0 Bell; 1 Bell; 2 Bell; 3 Bell; 4 Bell", "one to four answers"),
+      ("nothing ask 0 echoes ask 1 echo", "only once"),
+      ("nothing ask 2+ Bell openings/middles", "could be read two ways"),
+    )
+
+    (refusal, rest) = answers("1A = {meant}\nbook\n").cut('\n')
+    expect refusal.contains(reason)
+    expect rest == answers("book\n")
+  })
+}
+
+test "a question is saved, replaced and forgotten with its line" with scenarios {
+  scenarios.run(main, autostart: false, () => {
+    playing = start_game()
+    _ = ask(playing, "1A = 4+ this or 2+ echoes ask 0 echoes, 0-2 this; 3 this or 1 echo")
+    playing.signal(:kill)
+    expect next_start()
+      == first_book() + ["1A = 4+ this or 2+ echoes ask 0 echoes, 0-2 this; 3 this or 1 echoes"]
+
+    if each(false, true) {
+      _ = answers("1A = 4+ this", with_file)
+      expect next_start() == first_book() + ["1A = 4+ this"]
+    } else {
+      _ = answers("forget 1A", with_file)
+      expect next_start() == first_book()
+    }
+
+    expect not answers("ride\nbluff 1A\n", with_file).contains("asks")
+  })
+}

@@ -120,8 +120,9 @@ fn check_humming(
       expect (ladder.find(made) else -1) > (top.map(its => ladder.find(its.hum) else -1) else -1)
 
       meaning = books[turn % 2].meaning(made, last_hums[(turn + 2) % 4])
-      expect promised == meaning.text(made.tune)
-      expect meaning.is_kept_by(hands[turn], made.tune) == not (turn == 0 and bluffs.has(made))
+      expect promised == meaning.describe(made.tune)
+      expect meaning.promise.is_kept_by(hands[turn], made.tune)
+        == not (turn == 0 and bluffs.has(made))
       top = Top { pair: turn % 2, hum: made }
       last_hums[turn] = made
       passes = 0

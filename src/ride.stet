@@ -2,14 +2,15 @@
 import ./auction { Auction, Bid, Call, Hum }
 import ./book { Book }
 import ./cards { Card, Deal, Seat }
-import ./promise { Promise, is_true_of }
+import ./meaning { Meaning }
+import ./promise { is_true_of }
 import ./score { Award }
 import ./verses { Verse }
 
 pub data Books { us: Book, rivals: Book }
 
-// What a hum promised, by the book of the pair that made it.
-pub fn Books.meaning(self, bid: Bid) -> Promise {
+// What a hum meant, by the book of the pair that made it.
+pub fn Books.meaning(self, bid: Bid) -> Meaning {
   claim if bid.seat is :you | :gwen { result == @us.meaning(bid.hum, bid.answering) }
   claim if bid.seat is :idris | :mair { result == @rivals.meaning(bid.hum, bid.answering) }
 
@@ -26,14 +27,14 @@ pub fn View.bid(self, hum: Hum) -> Bid {
   Bid { seat: @auction.turn, hum, answering: @auction.partners_hum() }
 }
 
-pub fn View.meaning(self, hum: Hum) -> Promise { @books.meaning(@bid(hum)) }
-pub fn View.is_honest(self, hum: Hum) -> Bool { @meaning(hum).is_kept_by(@hand, hum.tune) }
+pub fn View.meaning(self, hum: Hum) -> Meaning { @books.meaning(@bid(hum)) }
+pub fn View.is_honest(self, hum: Hum) -> Bool { @meaning(hum).promise.is_kept_by(@hand, hum.tune) }
 
 // The ride has its own copy of the books, so no later edit can change what a hum meant.
 pub type Ride { pub readonly deal: Deal, pub readonly books: Books, pub readonly auction: Auction }
   // Nobody but the player ever hums something that their hand contradicts.
   claim every bid in @auction.bids {
-    bid.seat == :you or is_true_of(@books.meaning(bid), @deal.hand(bid.seat), bid.hum.tune)
+    bid.seat == :you or is_true_of(@books.meaning(bid).promise, @deal.hand(bid.seat), bid.hum.tune)
   }
   claim every method { @deal == old @deal and @books == old @books }
 
@@ -69,7 +70,7 @@ pub fn View.allows(self, call: Call) -> Bool {
     == (@auction.refusal(call) is none
       and (call is not :hum(hum) or {
         spec bid = Bid { seat: @auction.turn, hum, answering: @auction.partners_hum() }
-        is_true_of(@books.meaning(bid), @hand, hum.tune)
+        is_true_of(@books.meaning(bid).promise, @hand, hum.tune)
       }))
 
   @auction.refusal(call) is none and (call is not :hum(hum) or @is_honest(hum))

@@ -2,7 +2,7 @@
 import ./auction { Call }
 import ./cards { Card, Deal, Part, Seat, Tune, held }
 import ./lyrics
-import ./promise
+import ./meaning
 import ./rehearsal { Record, Report }
 import ./ride { Ride, Song, View }
 import ./verses
@@ -23,7 +23,7 @@ pub fn call(ride: Ride, seat: Seat, made: Call) -> Text {
   name = "  {seat.title.pad_end(6)}"
   if made is :pass { return "{name} pass" }
   bid = ride.auction.top() else panic("a hum has just been made")
-  "{name} {bid.hum.title().pad_end(9)} promises {ride.books.meaning(bid).text(bid.hum.tune)}"
+  "{name} {bid.hum.title().pad_end(9)} promises {ride.books.meaning(bid).describe(bid.hum.tune)}"
 }
 
 // The lowest hums that are still open and whose promises the hand keeps.
@@ -33,12 +33,12 @@ pub fn fitting_hums(view: View, most: Size) -> Text {
 
   fitting = view.auction.open_hums().filter(hum => view.is_honest(hum))
   if fitting.is_empty() { return "    No hum that's left fits your hand." }
-  telling = fitting.filter(hum => view.meaning(hum) != promise.nothing)
-  empty = fitting.filter(hum => view.meaning(hum) == promise.nothing)
+  telling = fitting.filter(hum => view.meaning(hum) != meaning.nothing)
+  empty = fitting.filter(hum => view.meaning(hum) == meaning.nothing)
   prove every hum in telling { view.allows(:hum(hum)) }
   prove every hum in empty { view.allows(:hum(hum)) }
   var lines = telling.first_items(most).map(hum => {
-    "    {hum.code()} would promise {view.meaning(hum).text(hum.tune)}"
+    "    {hum.code()} would promise {view.meaning(hum).describe(hum.tune)}"
   })
 
   if telling.size > most { lines.push("    (type hums for {telling.size - most} more)") }
