@@ -1,5 +1,6 @@
 // The humming: who may hum what, and when it's over.
 import ./cards { Seat, Tune }
+import ./step { Step }
 
 // Even the whole deck makes no more than eight verses of one tune.
 pub type Level = Int where 1 <= it <= 8
@@ -8,12 +9,33 @@ pub type Level = Int where 1 <= it <= 8
 pub data Hum { verses: Level, tune: Tune }
 
 // Where the hum stands, from 0 for 1A to 31 for 8D.
-spec fn rung(hum: Hum) -> Int { 4 * (hum.verses - 1) + Int(hum.tune) }
+pub spec fn rung(hum: Hum) -> Int { 4 * (hum.verses - 1) + Int(hum.tune) }
 
 pub fn Hum.is_above(self, other: Hum) -> Bool {
   claim result == (rung(self) > rung(other))
 
   @verses > other.verses or (@verses == other.verses and Int(@tune) > Int(other.tune))
+}
+
+pub fn Hum.steps_above(self, other: Hum) -> Int {
+  claim result == rung(self) - rung(other)
+
+  Tune.all.size * (@verses - other.verses) + Int(@tune) - Int(other.tune)
+}
+
+// Returns none if that would be above 8D.
+pub fn Hum.raised_by(self, steps: Size) -> Hum? {
+  claim if result is some(higher) {
+    rung(higher) == rung(self) + steps
+  } else {
+    rung(self) + steps > 31
+  }
+
+  pitch = Int(@tune) + steps
+  Hum {
+    verses: try Level.of(@verses + pitch / Tune.all.size),
+    tune: Tune.all[pitch % Tune.all.size],
+  }
 }
 
 // Every hum, from the lowest to the highest.
@@ -46,8 +68,9 @@ pub fn parse_hum(text: Str) -> Hum? {
 
 pub type Call = hum(Hum) | pass
 
-// A hum that was made. `answering` is the last hum that its maker's partner had made by then.
-pub data Bid { seat: Seat, hum: Hum, answering: Hum? }
+// A hum that was made. `answering` is the last hum that its maker's partner had made by then, and
+// `step` is there if the hum answers a question in that one.
+pub data Bid { seat: Seat, hum: Hum, answering: Hum?, step: Step? = none }
 
 pub type Auction {
   pub readonly turn: Seat,
@@ -90,6 +113,13 @@ spec fn last_hum_by(bids: [Bid], seat: Seat) -> Hum? {
   if last.seat == seat { last.hum } else { last_hum_by(bids[..bids.size - 1], seat) }
 }
 
+// The partner's hum on its latest turn. It's none if the partner passed then.
+pub fn Auction.partners_fresh_bid(self) -> Bid? {
+  if @passes > 1 { return none }
+  bid = try @bids.get(@bids.size - 2 + @passes)
+  if bid.seat == @turn.partner() { bid } else { none }
+}
+
 pub fn Auction.refusal(self, call: Call) -> Refusal? {
   // Until the humming ends, a pass is accepted, and so is every hum that's high enough.
   claim (result == :over) == @is_over()
@@ -116,28 +146,28 @@ spec fn calls_left(auction: Auction) -> Int { 4 * (32 - top_rung(auction)) - auc
 pub fn Auction.open_hums(self) -> List<Hum> { ladder.filter(hum => @refusal(:hum(hum)) is none) }
 
 // The call has been made by whoever had the turn, and nothing else has happened.
-pub spec fn is_after(now: Auction, before: Auction, call: Call) -> Bool {
+pub spec fn is_after(now: Auction, before: Auction, call: Call, step: Step?) -> Bool {
   now.turn == before.turn.next()
     and if call is :hum(hum) {
       now.passes == 0
         and now.bids
-          == before.bids + [Bid { seat: before.turn, hum, answering: before.partners_hum() }]
+          == before.bids + [Bid { seat: before.turn, hum, answering: before.partners_hum(), step }]
     } else {
       now.passes == before.passes + 1 and now.bids == before.bids
     }
 }
 
-// Makes a call for whoever has the turn.
-pub fn Auction.call(edit self, call: Call) {
+// Makes a call for whoever has the turn. A hum that answers a question comes with its step.
+pub fn Auction.call(edit self, call: Call, step: Step? = none) {
   claim fails == ((old self).refusal(call) is not none)
-  claim if fails { self == old self } else { is_after(self, old self, call) }
+  claim if fails { self == old self } else { is_after(self, old self, call, step) }
 
   // The humming can't go on for ever.
   claim if succeeds { 0 <= calls_left(self) < calls_left(old self) }
 
   if @refusal(call) is some(reason) { fail reason }
   if call is :hum(hum) {
-    @bids.push(Bid { seat: @turn, hum, answering: @partners_hum() })
+    @bids.push(Bid { seat: @turn, hum, answering: @partners_hum(), step })
     @passes = 0
   } else {
     @passes += 1

@@ -3,8 +3,8 @@ import random
 import ./auction { Bid, Call, Hum }
 import ./cards { Deal, Tune }
 import ./inference
-import ./promise { is_true_of }
-import ./ride { Ride, View }
+import ./message { is_true_of }
+import ./ride { Ride, View, is_after }
 import ./score
 import ./verses
 
@@ -20,7 +20,8 @@ const bits_for_half_trust = 1.0
 pub fn take_turn(edit ride: Ride, edit rng: random.Rng) -> Call {
   require not ride.auction.is_over()
   claim ride.deal == old ride.deal and ride.books == old ride.books
-  claim auction.is_after(ride.auction, old ride.auction, result)
+  claim is_after(ride.auction, (old ride).view(), result)
+  claim if (old ride).view().right_step() is some(right) { result == :hum(right) }
 
   // How many numbers a choice uses depends on the hand. If it drew them from the generator that all
   // the seats share, that hand would sway the others' later calls.
@@ -33,7 +34,9 @@ pub fn take_turn(edit ride: Ride, edit rng: random.Rng) -> Call {
 pub fn choose(view: View, edit rng: random.Rng) -> Call {
   require not view.auction.is_over()
   claim view.allows(result)
-  claim if result is :hum(hum) { is_true_of(view.meaning(hum).promise, view.hand, hum.tune) }
+  claim if result is :hum(hum) { is_true_of(view.message(hum), view.hand) }
+
+  if view.right_step() is some(right) { return :hum(right) }
 
   deals = inference.imagine(view, imagined_deals, edit rng)
   onlookers = inference.imagine_as_onlooker(view, onlooker_deals, edit rng)
@@ -97,8 +100,8 @@ fn best_gain_from(bid: Bid, outlook: [Size]) -> Int {
 
 // How many bits the hum's promise adds to what's already known of this hand.
 fn news(view: View, hum: Hum, onlookers: [Deal]) -> F64 {
-  promised = view.meaning(hum).promise
-  keeping = onlookers.count(deal => promised.is_kept_by(deal.hand(view.auction.turn), hum.tune))
+  said = view.message(hum)
+  keeping = onlookers.count(deal => said.is_kept_by(deal.hand(view.auction.turn)))
   (F64(onlookers.size + 1) / F64(keeping + 1)).log2()
 }
 

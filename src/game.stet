@@ -212,6 +212,7 @@ fn Game.in_cage(edit self, typed: Command) -> Text {
         return match e {
           auction.Refusal(refusal) => explain(refusal)
           ride.Contradiction(broken) => explain_contradiction(cage.ride, broken.hum)
+          ride.Unanswered(ducked) => insist_on(ducked.right_step)
         }
       }
 
@@ -236,8 +237,13 @@ fn explain(refusal: auction.Refusal) -> Text {
 }
 
 fn explain_contradiction(current: Ride, hum: auction.Hum) -> Text {
-  "{hum.code()} promises {current.view().meaning(hum).describe(hum.tune)}, which you don't hold. "
+  "{hum.code()} promises {current.view().message(hum).describe()}, which you don't hold. "
     + "To hum it anyway, type bluff {hum.code()}."
+}
+
+fn insist_on(right_step: auction.Hum) -> Text {
+  "Gwen has asked, and your answer is {right_step.code()}. "
+    + "To say anything else, type bluff and a hum, or bluff pass."
 }
 
 fn Game.start_ride(edit self) -> Text {

@@ -234,3 +234,26 @@ test "a contradicted hum is refused with its question too" {
   var game = riding_with("1* = 4+ this ask 3 this; 4+ next", 1)
   expect say(edit game, "1D").starts_with("1D promises 4+ Drift (asks 3 Drift; 4+ Anvil), which")
 }
+
+test "Gwen answers with her step, whatever the book says of that hum" {
+  var game = riding_with(echo_line, 1)
+  shown = say(edit game, "1A").lines()
+  expect shown[1].starts_with("  Idris  2 Anvil ")
+  expect shown[2] == "  Gwen   2 Canary  answers (promises 1 echoes, and denies 0 echoes)"
+  expect say(edit game, "think").contains("  Echoes   1.0\n")
+}
+
+test "Gwen's last step says none of those" {
+  var game = riding_with(echo_line, 4)
+  expect say(edit game, "1A").contains(
+    "  Idris  pass\n  Gwen   1 Drift   answers none of those (denies 0 echoes; 1 echoes)\n"
+  )
+}
+
+test "Gwen answers whatever it costs, and her step can stand and be sung" {
+  var game = riding_with("open 8* = nothing ask 0 echoes; 1 echo", 4)
+  expect say(edit game, "8A").contains("  Idris  pass\n  Gwen   8 Drift   answers none of those")
+  shown = say(edit game, "pass")
+  expect shown.contains("You and Gwen claimed 8 Drift")
+  expect shown.contains("4 verses short. Idris and Mair score 60.")
+}

@@ -5,8 +5,8 @@
 // promises, and fills their places with variations on the rest. Steering each deal toward the
 // promises instead would favor a way to keep them that's near, however unlikely it is.
 import random
-import ./cards { Card, Deal, Seat, Tune, hand_size }
-import ./promise { Promise }
+import ./cards { Card, Deal, Seat, hand_size }
+import ./message { Message }
 import ./ride { View }
 
 const swaps_per_round = 20
@@ -69,19 +69,16 @@ fn furthest_of(guesses: [Guess]) -> Int {
   guesses.map(guess => guess.distance()).max() else panic("at least one deal is imagined")
 }
 
-type Heard { promise: Promise, tune: Tune }
-
 // A hidden hand, and what it has promised.
-type Hidden { seat: Seat, heard: List<Heard> }
+type Hidden { seat: Seat, heard: List<Message> }
 
 fn Hidden.new(view: View, seat: Seat) -> Hidden {
   bids = view.auction.bids.filter(bid => bid.seat == seat)
-  heard = bids.map(bid => Heard { promise: view.books.meaning(bid).promise, tune: bid.hum.tune })
-  Hidden { seat, heard }
+  Hidden { seat, heard: bids.map(bid => view.books.message(bid)) }
 }
 
 fn Hidden.distance_in(self, deal: Deal) -> Int {
-  @heard.sum(heard => heard.promise.distance(deal.hand(@seat), heard.tune))
+  @heard.sum(heard => heard.distance(deal.hand(@seat)))
 }
 
 // An imagined deal, and how far each hidden hand in it is from its promises.

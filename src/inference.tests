@@ -1,6 +1,7 @@
 import ./book
 import ./cards { held }
 import ./helpers { hum, make_calls, sorted_ride }
+import ./promise { Promise }
 import ./ride { Books, Ride }
 
 fn keeps(deal: Deal, seat: Seat, promised: Str) -> Bool {
@@ -109,7 +110,9 @@ test "whatever was promised, each way to keep it is imagined about as often as i
   var ride = Ride(deal, books, :idris)
   make_calls(edit ride, "1A 2A 3A")
 
-  promises = ride.auction.bids.map(bid => (bid.seat, books.meaning(bid).promise))
+  promises = [(Seat.idris, idris), (Seat.gwen, gwen), (Seat.mair, mair)].map(
+    ((seat, promised)) => (seat, promise.parse(promised))
+  )
   real = List.filled_by(1000, _ => redeal_until(deal, edit rng, dealt => {
     promises.all(((seat, promised)) => promised.is_kept_by(dealt.hand(seat), :anvil))
   }))

@@ -1,16 +1,21 @@
 // One ride up the shaft: a deal, the humming, and the song at the surface.
 import ./auction { Auction, Bid, Call, Hum }
 import ./book { Book }
-import ./cards { Card, Deal, Seat }
+import ./cards { Card, Deal, Seat, Tune }
 import ./meaning { Meaning }
-import ./promise { is_true_of }
+import ./message { Message, is_true_of }
+import ./question { Question }
 import ./score { Award }
+import ./step { Step }
 import ./verses { Verse }
+
+// A rival's hum of this many verses or more makes a question lapse.
+const verses_to_drown_out = 4
 
 pub data Books { us: Book, rivals: Book }
 
-// What a hum meant, by the book of the pair that made it.
-pub fn Books.meaning(self, bid: Bid) -> Meaning {
+// What the book of the pair that made a hum says of it.
+fn Books.meaning(self, bid: Bid) -> Meaning {
   claim if bid.seat is :you | :gwen { result == @us.meaning(bid.hum, bid.answering) }
   claim if bid.seat is :idris | :mair { result == @rivals.meaning(bid.hum, bid.answering) }
 
@@ -20,26 +25,78 @@ pub fn Books.meaning(self, bid: Bid) -> Meaning {
   }
 }
 
+pub fn Books.message(self, bid: Bid) -> Message {
+  if bid.step is some(step) { :step(step) } else { :by_the_book(@meaning(bid), bid.hum.tune) }
+}
+
 // All that whoever has the turn may know.
 pub data View { hand: List<Card>, auction: Auction, books: Books }
 
-pub fn View.bid(self, hum: Hum) -> Bid {
-  Bid { seat: @auction.turn, hum, answering: @auction.partners_hum() }
+// A question that the partner has just asked with a hum in `tune`. Its steps start above `top`.
+pub data Asked { question: Question, tune: Tune, top: Hum }
+
+pub type Lapse = drowned_out | no_room
+
+// What kind of turn this is. After a lapse, it's played as an ordinary one.
+pub type Turn = ordinary | asked(Asked) | lapsed(Lapse)
+
+pub fn View.turn(self) -> Turn {
+  asking = @auction.partners_fresh_bid() else return :ordinary
+  question = @books.message(asking).question() else return :ordinary
+  top = @auction.top() else panic("the partner has hummed")
+  if top.seat != asking.seat and top.hum.verses >= verses_to_drown_out {
+    return :lapsed(:drowned_out)
+  }
+
+  if top.hum.raised_by(question.step_count()) is none { return :lapsed(:no_room) }
+  :asked(Asked { question, tune: asking.hum.tune, top: top.hum })
 }
 
-pub fn View.meaning(self, hum: Hum) -> Meaning { @books.meaning(@bid(hum)) }
-pub fn View.is_honest(self, hum: Hum) -> Bool { @meaning(hum).promise.is_kept_by(@hand, hum.tune) }
+// The hum that this hand has to answer with, if there's a question to answer.
+pub fn View.right_step(self) -> Hum? {
+  claim (result is not none) == (@turn() is :asked(_))
+  claim if result is some(hum) {
+    @auction.refusal(:hum(hum)) is none
+      and @step(:hum(hum)) is some(said)
+      and step.is_true_of(said, @hand)
+  }
+
+  :asked(asked) = @turn() else return none
+  asked.top.raised_by(asked.question.right_step(@hand, asked.tune))
+}
+
+// What this call would say as an answer, if it's one of a question's steps.
+fn View.step(self, call: Call) -> Step? {
+  :hum(hum) = call else return none
+  :asked(asked) = @turn() else return none
+  number = hum.steps_above(asked.top)
+  if 1 <= number <= asked.question.step_count() {
+    asked.question.step(number, asked.tune)
+  } else {
+    none
+  }
+}
+
+pub fn View.bid(self, hum: Hum) -> Bid {
+  Bid { seat: @auction.turn, hum, answering: @auction.partners_hum(), step: @step(:hum(hum)) }
+}
+
+pub fn View.message(self, hum: Hum) -> Message { @books.message(@bid(hum)) }
+pub fn View.is_honest(self, hum: Hum) -> Bool { @message(hum).is_kept_by(@hand) }
 
 // The ride has its own copy of the books, so no later edit can change what a hum meant.
 pub type Ride { pub readonly deal: Deal, pub readonly books: Books, pub readonly auction: Auction }
   // Nobody but the player ever hums something that their hand contradicts.
   claim every bid in @auction.bids {
-    bid.seat == :you or is_true_of(@books.meaning(bid).promise, @deal.hand(bid.seat), bid.hum.tune)
+    bid.seat == :you or is_true_of(@books.message(bid), @deal.hand(bid.seat))
   }
   claim every method { @deal == old @deal and @books == old @books }
 
 // The hand doesn't keep the hum's promise.
 pub data Contradiction { hum: Hum }
+
+// The partner has asked, and the call isn't the step that's right for the hand.
+pub data Unanswered { right_step: Hum }
 
 pub fn Ride.new(deal: Deal, books: Books, opener: Seat) -> Ride {
   claim result.deal == deal and result.books == books and result.auction == Auction(opener)
@@ -54,25 +111,43 @@ pub fn Ride.view(self) -> View {
   View { hand: copy @deal.hand(@auction.turn), auction: @auction, books: @books }
 }
 
+// The call has been made by the one who had that view, and nothing else has happened.
+pub spec fn is_after(now: Auction, before: View, call: Call) -> Bool {
+  auction.is_after(now, before.auction, call, before.step(call))
+}
+
 // Makes an honest call for whoever has the turn.
 pub fn Ride.call(edit self, call: Call) {
   claim succeeds == (old self).view().allows(call)
-  claim if fails { self == old self } else { auction.is_after(@auction, old @auction, call) }
+  claim if fails { self == old self } else { is_after(@auction, (old self).view(), call) }
 
   if @auction.refusal(call) is some(reason) { fail reason }
-  if call is :hum(hum) and not @view().is_honest(hum) { fail Contradiction { hum } }
-  @auction.call(call)
+  view = @view()
+  if view.right_step() is some(right_step) and call != :hum(right_step) {
+    fail Unanswered { right_step }
+  }
+
+  if call is :hum(hum) and not view.is_honest(hum) { fail Contradiction { hum } }
+  @auction.call(call, view.step(call))
 }
 
 pub fn View.allows(self, call: Call) -> Bool {
-  // A hum is barred only if it's too low or too late, or the hand contradicts it.
+  // A call is barred only if it's too low or too late, ducks a question, or contradicts the hand.
   claim result
     == (@auction.refusal(call) is none
+      and (@right_step() is not some(right) or call == :hum(right))
       and (call is not :hum(hum) or {
-        spec bid = Bid { seat: @auction.turn, hum, answering: @auction.partners_hum() }
-        is_true_of(@books.meaning(bid).promise, @hand, hum.tune)
+        spec bid = Bid {
+          seat: @auction.turn,
+          hum,
+          answering: @auction.partners_hum(),
+          step: @step(call),
+        }
+
+        is_true_of(@books.message(bid), @hand)
       }))
 
+  if @right_step() is some(right) { return call == :hum(right) }
   @auction.refusal(call) is none and (call is not :hum(hum) or @is_honest(hum))
 }
 
@@ -80,9 +155,9 @@ pub fn View.allows(self, call: Call) -> Bool {
 pub fn Ride.bluff(edit self, call: Call) {
   require @auction.turn == :you
   claim succeeds == ((old @auction).refusal(call) is none)
-  claim if fails { self == old self } else { auction.is_after(@auction, old @auction, call) }
+  claim if fails { self == old self } else { is_after(@auction, (old self).view(), call) }
 
-  @auction.call(call)
+  @auction.call(call, @view().step(call))
 }
 
 pub data Song { top: Bid, verses: List<Verse>, award: Award }

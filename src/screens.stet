@@ -2,7 +2,6 @@
 import ./auction { Call }
 import ./cards { Card, Deal, Part, Seat, Tune, held }
 import ./lyrics
-import ./meaning
 import ./rehearsal { Record, Report }
 import ./ride { Ride, Song, View }
 import ./verses
@@ -23,22 +22,24 @@ pub fn call(ride: Ride, seat: Seat, made: Call) -> Text {
   name = "  {seat.title.pad_end(6)}"
   if made is :pass { return "{name} pass" }
   bid = ride.auction.top() else panic("a hum has just been made")
-  "{name} {bid.hum.title().pad_end(9)} promises {ride.books.meaning(bid).describe(bid.hum.tune)}"
+  said = ride.books.message(bid)
+  "{name} {bid.hum.title().pad_end(9)} {said.verb()}s {said.describe()}"
 }
 
-// The lowest hums that are still open and whose promises the hand keeps.
+// The lowest hums that can be made without a bluff.
 pub fn fitting_hums(view: View, most: Size) -> Text {
   // Each hum that's offered would be accepted.
   claim before auction.Hum.code(offered) { view.allows(:hum(offered)) }
 
-  fitting = view.auction.open_hums().filter(hum => view.is_honest(hum))
+  fitting = view.auction.open_hums().filter(hum => view.allows(:hum(hum)))
   if fitting.is_empty() { return "    No hum that's left fits your hand." }
-  telling = fitting.filter(hum => view.meaning(hum) != meaning.nothing)
-  empty = fitting.filter(hum => view.meaning(hum) == meaning.nothing)
+  telling = fitting.filter(hum => not view.message(hum).is_empty())
+  empty = fitting.filter(hum => view.message(hum).is_empty())
   prove every hum in telling { view.allows(:hum(hum)) }
   prove every hum in empty { view.allows(:hum(hum)) }
   var lines = telling.first_items(most).map(hum => {
-    "    {hum.code()} would promise {view.meaning(hum).describe(hum.tune)}"
+    said = view.message(hum)
+    "    {hum.code()} would {said.verb()} {said.describe()}"
   })
 
   if telling.size > most { lines.push("    (type hums for {telling.size - most} more)") }
