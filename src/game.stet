@@ -8,7 +8,7 @@ import ./computer
 import ./guide
 import ./odds
 import ./rehearsal
-import ./ride { Books, Ride, Song }
+import ./ride { Books, Ride, Song, View }
 import ./screens
 import ./stock_books
 
@@ -73,8 +73,17 @@ fn Game.day(self) -> Str { days[@rides_done % days.size] }
 // What the game is waiting for.
 pub fn Game.prompt(self) -> Text {
   cage = @cage else return "\n{@day()}, at the pit bottom. Change your book, or type ride."
-  above = if cage.ride.auction.top() is some(top) { " above {top.hum.code()}" } else { "" }
-  "Your turn: hum{above}, or pass.\n{screens.fitting_hums(cage.ride.view(), hums_in_a_prompt)}"
+  view = cage.ride.view()
+  "Your turn: {what_to_do(view)}.\n{screens.fitting_hums(view, hums_in_a_prompt)}"
+}
+
+fn what_to_do(view: View) -> Text {
+  if view.turn() is :asked(asked) and view.right_step() is some(right) {
+    return "hum {right.code()} to answer Gwen, who asks {asked.question.text(asked.tune)}"
+  }
+
+  above = if view.auction.top() is some(top) { " above {top.hum.code()}" } else { "" }
+  "hum{above}, or pass"
 }
 
 pub fn Game.respond(edit self, typed: Command) -> Text {
@@ -243,7 +252,7 @@ fn explain_contradiction(current: Ride, hum: auction.Hum) -> Text {
 
 fn insist_on(right_step: auction.Hum) -> Text {
   "Gwen has asked, and your answer is {right_step.code()}. "
-    + "To say anything else, type bluff and a hum, or bluff pass."
+    + "To duck that, type bluff pass, or bluff and a hum that's high enough."
 }
 
 fn Game.start_ride(edit self) -> Text {

@@ -257,3 +257,69 @@ test "Gwen answers whatever it costs, and her step can stand and be sung" {
   expect shown.contains("You and Gwen claimed 8 Drift")
   expect shown.contains("4 verses short. Idris and Mair score 60.")
 }
+
+test "a rival's four verses make a question lapse, and Gwen's call means what the book says" {
+  var asking = riding_with(echo_line, 6), telling = riding_with("open 1A = nothing", 6)
+  shown = say(edit asking, "1A").lines()
+  expect shown[1].starts_with("  Idris  4 Bell ")
+  expect shown[2] == "  The question has lapsed, since a rival has hummed four verses or more."
+  expect shown[3..] == say(edit telling, "1A").lines()[2..]
+}
+
+test "a question lapses if there's no room for its unwritten answer" {
+  var game = riding_with("open 8* = nothing ask 0 echoes; 1 echo", 4)
+  expect say(edit game, "8B").lines()[1..4] == [
+    "  Idris  pass",
+    "  The question has lapsed, since there's no room for every step.",
+    "  Gwen   pass",
+  ]
+}
+
+// Gwen has asked with 2A, and Mair has hummed 2C. The player has two echoes and no Anvils.
+fn asked_by_gwen(other_line: Str = "4A = 6+ this") -> Game {
+  ours = book.parse("2A = nothing ask 0 echoes; 1 echo\n3B = nothing ask 4+ Bell\n{other_line}")
+  books = Books { us: ours, rivals: Book() }
+  deal = Deal { cards: cards.deck[37..] + cards.deck[..37] }
+  var current = Ride(deal, books, :gwen)
+  make_calls(edit current, "2A 2C")
+  Game { seed: 1, books, cage: Cage { ride: current, rng: random.new(1) } }
+}
+
+test "when Gwen asks, the prompt has her question, and only the right step is on offer" {
+  var game = asked_by_gwen()
+  offer = "    3B would answer none of those (denies 0 echoes; 1 echoes)"
+  expect say(edit game, "hums") == offer
+  expect say(edit game, "")
+    == "Your turn: hum 3B to answer Gwen, who asks 0 echoes; 1 echoes.\n{offer}"
+}
+
+test "when Gwen asks, any other call is refused with a pointer to bluff" {
+  var game = asked_by_gwen()
+  expect say(edit game, each("pass", "2D", "4A", "5A", "1A"))
+    .starts_with("Gwen has asked, and your answer is 3B. To duck that, type bluff")
+  expect game.cage?.ride == asked_by_gwen().cage?.ride
+}
+
+test "the player's right step is accepted, and asks nothing" {
+  var game = asked_by_gwen()
+  (answer, some(rest)) = say(edit game, each("3B", "bluff 3B")).cut('\n') else panic("it goes on")
+  expect answer == "  You    3 Bell    answers none of those (denies 0 echoes; 1 echoes)"
+  expect not rest.contains("answers") and not rest.contains("lapsed")
+}
+
+test "a bluffed step is shown as its answer, and a hum beyond the steps as the book has it" {
+  var game = asked_by_gwen()
+  (bluffed, shown) = each(
+    ("2D", "2 Drift   answers (promises 0 echoes)"),
+    ("3C", "3 Canary  promises nothing"),
+    ("4A", "4 Anvil   promises 6+ Anvil"),
+    ("pass", "pass"),
+  )
+
+  expect say(edit game, "bluff {bluffed}").starts_with("  You    {shown}\n")
+}
+
+test "a bluff beyond the steps can ask a question of its own" {
+  var game = asked_by_gwen("7A = 6+ this ask 0 echoes")
+  expect say(edit game, "bluff 7A").contains("  Gwen   7 Bell    answers (promises 0 echoes)\n")
+}

@@ -121,12 +121,12 @@ pub fn Ride.call(edit self, call: Call) {
   claim succeeds == (old self).view().allows(call)
   claim if fails { self == old self } else { is_after(@auction, (old self).view(), call) }
 
-  if @auction.refusal(call) is some(reason) { fail reason }
   view = @view()
   if view.right_step() is some(right_step) and call != :hum(right_step) {
     fail Unanswered { right_step }
   }
 
+  if @auction.refusal(call) is some(reason) { fail reason }
   if call is :hum(hum) and not view.is_honest(hum) { fail Contradiction { hum } }
   @auction.call(call, view.step(call))
 }

@@ -3,7 +3,7 @@ import ./auction { Call }
 import ./cards { Card, Deal, Part, Seat, Tune, held }
 import ./lyrics
 import ./rehearsal { Record, Report }
-import ./ride { Ride, Song, View }
+import ./ride { Lapse, Ride, Song, View }
 import ./verses
 
 pub fn hand(holding: [Card]) -> Text {
@@ -17,8 +17,19 @@ pub fn hand(holding: [Card]) -> Text {
   text + "  Echoes{"{held(holding, :echo)}".pad_start(36)}"
 }
 
-// Tells of the call that this seat has just made.
+// Tells of the call that this seat has just made, and of any question that has lapsed with it.
 pub fn call(ride: Ride, seat: Seat, made: Call) -> Text {
+  called = call_line(ride, seat, made)
+  :lapsed(lapse) = ride.view().turn() else return called
+  "{called}\n  The question has lapsed, since {reason(lapse)}."
+}
+
+table reason(lapse: Lapse) -> Str {
+  :drowned_out => "a rival has hummed four verses or more"
+  :no_room     => "there's no room for every step"
+}
+
+fn call_line(ride: Ride, seat: Seat, made: Call) -> Text {
   name = "  {seat.title.pad_end(6)}"
   if made is :pass { return "{name} pass" }
   bid = ride.auction.top() else panic("a hum has just been made")
