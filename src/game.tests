@@ -323,3 +323,12 @@ test "a bluff beyond the steps can ask a question of its own" {
   var game = asked_by_gwen("7A = 6+ this ask 0 echoes")
   expect say(edit game, "bluff 7A").contains("  Gwen   7 Bell    answers (promises 0 echoes)\n")
 }
+
+test "think goes by what Gwen's step promises and by what it denies" {
+  var game = riding_with("open 1C = 5+ this ask 3+ this; 4+ next; 2 this closes; 1 echo", 1)
+  shown = say(edit game, "1C").lines()
+  expect shown[1].starts_with("  Idris  2 Drift ")
+  expect shown[2]
+    == "  Gwen   3 Canary  answers (promises 2 Canary closes, and denies 3+ Canary; 4+ Drift)"
+  expect say(edit game, "think").contains("  Canary   2.0 ")
+}

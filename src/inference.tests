@@ -124,3 +124,58 @@ test "whatever was promised, each way to keep it is imagined about as often as i
     }
   }
 }
+
+test "a step is believed for what it denies too, even if that leaves only a rare hand" {
+  (answers, bluffed, believed) = each(
+    ("0 echoes; 1 echo", "1B", "0 echoes"),
+    ("0 echoes; 1 echo", "1D", "2+ echoes"),
+    ("0-3 this; 4-9 this", "1D", "10+ anvil"),
+    ("2-9 this; 2+ this", "1C", "10+ anvil"),
+    ("0-4 this or 5-8 this or 1+ echoes", "1C", "9+ anvil, 0 echoes"),
+    ("0-3 this; 4-9 Anvil", "1D", "10+ anvil"),
+    ("0-4 this/echoes; 5-10 echoes/this", "1D", "11+ anvil/echoes"),
+    ("0-8 this, 0 echoes; 1+ echoes", "1D", "9+ anvil, 0 echoes"),
+    ("0-5 this; 0-5 Drift", "1D", "6+ anvil, 6+ drift"),
+    ("0-7 this; 0-2 echoes", "1D", "8+ anvil, 3+ echoes"),
+    ("nothing; 3 echoes", "1C", "3 echoes"),
+    ("0 echoes; 1 echo", "4A", "6+ anvil"),
+  )
+
+  var ride = sorted_ride("1A = nothing ask {answers}\n4A = 6+ this", opener: :gwen)
+  var rng = random.new(1)
+  make_calls(edit ride, "1A -")
+  ride.bluff(:hum(hum(bluffed)))
+  expect imagine(ride.view(), 80, edit rng).all(deal => keeps(deal, :you, believed))
+}
+
+test "after any answer, imagined hands are about as likely as real ones" {
+  set_time_limit(120s)
+  var rng = random.new(each(0..20))
+  deal = Deal.shuffled(edit rng)
+  answers = List.filled_by(1 + rng.below(4), _ => {
+    List.filled_by(1 + rng.below(2), _ => draw_way(edit rng)).join(" or ")
+  })
+
+  books = Books { us: book.parse("1A = nothing ask {answers.join("; ")}"), rivals: book.Book() }
+  var ride = Ride(deal, books, :you)
+  make_calls(edit ride, "1A -")
+  ride.call(:hum(ride.view().right_step() else panic("Gwen was asked")))
+  make_calls(edit ride, "-")
+
+  promises = answers.map(answer => promise.parse(answer))
+  real = List.filled_by(1000, _ => redeal_until(deal, edit rng, dealt => {
+    gwens_answer(dealt, promises) == gwens_answer(deal, promises)
+  }))
+
+  imagined = imagine(ride.view(), 4000, edit rng)
+  expect imagined.all(dealt => gwens_answer(dealt, promises) == gwens_answer(deal, promises))
+  for clause in promises.flat_map(promised => promised.ways.flat_map(way => way)) {
+    expect (
+      percent_keeping(imagined, :gwen, [clause]) - percent_keeping(real, :gwen, [clause])
+    ).abs() <= 6
+  }
+}
+
+fn gwens_answer(deal: Deal, answers: [Promise]) -> Size? {
+  answers.find_where(answer => answer.is_kept_by(deal.hand(:gwen), :anvil))
+}

@@ -28,7 +28,7 @@ pub spec fn is_true_of(message: Message, hand: [Card]) -> Bool {
 pub fn Message.distance(self, hand: [Card]) -> Int {
   match self {
     :by_the_book(meant, tune) => meant.promise.distance(hand, tune)
-    :step(answer) => (answer.answer else promise.nothing).distance(hand, answer.tune)
+    :step(answer) => answer.distance(hand)
   }
 }
 

@@ -81,6 +81,62 @@ fn Clause.distance(self, hand: [Card], hummed: Tune) -> Int {
   max(@low - count, 0) + max(count - @high, 0)
 }
 
+// A hand as it would be with `count` of the cards that the clause counts.
+pub type Recount { clause: read Clause, count: Int }
+
+// About how many cards the hand is from breaking the promise, by recounts that `helps` accepts.
+// It's 0 if the hand breaks it.
+pub fn Promise.distance_from_breaking(
+  self,
+  hand: [Card],
+  hummed: Tune,
+  helps: fn(Recount) -> Bool,
+) -> Int {
+  var total = 0
+  for way in @ways {
+    if way.any(clause => clause.distance(hand, hummed) > 0) { continue }
+
+    // Breaking any one clause will do. If no single recount helps, it may take a whole new hand.
+    var least = cards.hand_size
+    for clause in way {
+      held = hand.count(card => clause.counts(card, hummed))
+      for count in 0..=cards.hand_size {
+        gap = (count - held).abs()
+        if gap < least
+            and not (clause.low <= count <= clause.high)
+            and helps(Recount { clause, count }) {
+          least = gap
+        }
+      }
+    }
+
+    total += least
+  }
+
+  total
+}
+
+// Whether the hand would then keep a way that counts those cards, if its other counts stayed.
+pub fn Promise.is_kept_through(self, recount: Recount, hand: [Card], hummed: Tune) -> Bool {
+  @ways.any(way => {
+    way.any(clause => recount.meets(clause, hummed) == true)
+      and way.all(clause => recount.meets(clause, hummed) else (clause.distance(hand, hummed) == 0))
+  })
+}
+
+pub fn Promise.is_ruled_out_by(self, recount: Recount, hummed: Tune) -> Bool {
+  @ways.all(way => way.any(clause => recount.meets(clause, hummed) == false))
+}
+
+// Returns none if that clause counts other cards.
+fn Recount.meets(self, other: Clause, hummed: Tune) -> Bool? {
+  if cards.kinds.any(card => other.counts(card, hummed) != @clause.counts(card, hummed)) {
+    return none
+  }
+
+  other.low <= @count <= other.high
+}
+
 // What it means for a hand not to contradict a promise.
 pub spec fn is_true_of(promise: Promise, hand: [Card], hummed: Tune) -> Bool {
   promise.ways.any(
