@@ -11,7 +11,7 @@ import ./verses
 const imagined_deals = 160
 const onlooker_deals = 80
 
-// A hum that tells the partner something may lead to a better one. These set how much of the way
+// A hum that tells or asks something may lead to a better one. These set how much of the way
 // to the best song it's expected to get the pair, by the bits of news that it carries.
 const most_trust = 0.8
 const bits_for_half_trust = 1.0
@@ -40,21 +40,32 @@ pub fn choose(view: View, edit rng: random.Rng) -> Call {
 
   deals = inference.imagine(view, imagined_deals, edit rng)
   onlookers = inference.imagine_as_onlooker(view, onlooker_deals, edit rng)
+  best_call(view, deals, onlookers)
+}
+
+// The call that's worth most in these imagined deals, on a turn with no question to answer.
+fn best_call(view: View, deals: [Deal], onlookers: [Deal]) -> Call {
+  proved require view.allows(:pass)
+  claim view.allows(result)
+
   outlooks = deals.map(deal => Tune.all.map(tune => {
     verses.most_verses(deal.pooled(view.auction.turn), tune)
   }))
 
-  is_partner_on_top = view.auction.top()?.seat == view.auction.turn.partner()
+  // An answer is no wish to sing that tune.
+  partner_wants_top =
+    view.auction.top() is some(top) and top.seat == view.auction.turn.partner() and top.step is none
   var best = Call.pass, best_worth = worth_of_passing(view, deals)
   for hum in auction.ladder {
     invariant view.allows(best)  // It starts as a pass, and only an allowed hum replaces it.
 
     if not view.allows(:hum(hum)) { continue }
-    worth = worth_of_humming(view, hum, outlooks, news(view, hum, onlookers))
+    bits = news(view, hum, onlookers) + news_in_answer(view, hum, deals)
+    worth = worth_of_humming(view, hum, outlooks, bits)
 
     // The partner may know more than its hum could say. Without this, two partners would keep
     // rescuing each other into ever worse songs.
-    if is_partner_on_top and worth < 0.0 { continue }
+    if partner_wants_top and worth < 0.0 { continue }
     if worth > best_worth {
       best = :hum(hum)
       best_worth = worth
@@ -103,6 +114,20 @@ fn news(view: View, hum: Hum, onlookers: [Deal]) -> F64 {
   said = view.message(hum)
   keeping = onlookers.count(deal => said.is_kept_by(deal.hand(view.auction.turn)))
   (F64(onlookers.size + 1) / F64(keeping + 1)).log2()
+}
+
+// How many bits the partner's answer to this hum is expected to add to what the asker knows.
+fn news_in_answer(view: View, hum: Hum, deals: [Deal]) -> F64 {
+  question = view.message(hum).question() else return 0.0
+  if not ride.has_room(question, hum) { return 0.0 }
+  steps = deals.map(deal => question.right_step(deal.hand(view.auction.turn.partner()), hum.tune))
+  var bits = 0.0
+  for number in 1..=question.step_count() {
+    chance = F64(steps.count(step => step == number)) / F64(steps.size)
+    if chance > 0.0 { bits -= chance * chance.log2() }
+  }
+
+  bits
 }
 
 fn mean<T>(items: [T], value: fn(T) -> Int) -> F64 {

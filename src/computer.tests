@@ -1,6 +1,6 @@
 import ./book { Book, Line }
-import ./cards { Seat }
-import ./helpers { hum, make_calls, sorted_ride }
+import ./cards { Card, Part, Seat }
+import ./helpers { echo_line, hum, make_calls, sorted_ride }
 import ./ride { Books }
 import ./stock_books
 
@@ -65,6 +65,11 @@ test "under any book, the humming ends and every promise is kept" (
   var ride = Ride(Deal.shuffled(edit rng), Books { us: ours, rivals: Book() }, opener)
   finish(edit ride, edit rng)
   for bid in ride.auction.bids.filter(bid => bid.seat.pair == :us) {
+    if bid.step is some(step) {
+      expect step.distance(ride.deal.hand(bid.seat)) == 0
+      continue
+    }
+
     expect ours.meaning(bid.hum, bid.answering).promise
         .distance(ride.deal.hand(bid.seat), bid.hum.tune)
       == 0
@@ -82,4 +87,65 @@ test "letting a hum stand is worth what the thinker's own pair would gain by it"
   var ride = sorted_ride("")
   make_calls(edit ride, calls)
   expect worth_of_passing(ride.view(), [ride.deal]) == worth
+}
+
+test "an answer is news as far as the asker can't foresee it, if there's room for it" {
+  (code, answers, bits) = each(
+    ("1A", "0 echoes", 1.0),
+    ("1C", "0 this; 1 echo", 1.0),
+    ("1A", "0 this", 0.0),
+    ("8B", "0 echoes", 1.0),
+    ("8C", "0 echoes", 0.0),
+  )
+
+  ride = sorted_ride("{code} = nothing ask {answers}")
+  with_mairs_hand = Deal { cards: cards.deck[..26] + cards.deck[39..] + cards.deck[26..39] }
+  expect news_in_answer(ride.view(), hum(code), [ride.deal, with_mairs_hand]) == bits
+}
+
+test "a computer asks with a hum that promises nothing, which it wouldn't make otherwise" {
+  (line, is_hummed) = each((echo_line, true), ("open 1A = nothing", false))
+  var rng = random.new(1)
+  books = Books { us: book.parse(line), rivals: Book() }
+  deals = List.filled_by(10, _ => Deal.shuffled(edit rng))
+  calls = deals.map(deal => choose(Ride(deal, books, :gwen).view(), edit rng))
+  expect calls.has(:hum(hum("1A"))) == is_hummed
+}
+
+// Only your hand and Gwen's matter to your song, so the rivals' are left as they are.
+fn deal_with(yours: [(Tune, Part, Size)]) -> Deal {
+  hand = yours.flat_map(((tune, part, count)) => List.filled(count, Card.fragment(tune, part)))
+  Deal { cards: hand + cards.deck[13..] }
+}
+
+test "the partner outbids your answer to lose fewer points, but not an ordinary hum" {
+  (meant, call) = each(("nothing ask 0 echoes", Call.hum(hum("5C"))), ("nothing", Call.pass))
+  var ride = sorted_ride("3D = {meant}\n4* = 0 Canary", opener: :gwen)
+  make_calls(edit ride, "3D - 4A -")
+  deals = [
+    deal_with([
+      (:anvil, :opening, 2),
+      (:anvil, :middle, 4),
+      (:anvil, :close, 4),
+      (:drift, :middle, 2),
+      (:drift, :close, 1),
+    ]),
+    deal_with([
+      (:anvil, :opening, 2),
+      (:anvil, :middle, 4),
+      (:anvil, :close, 4),
+      (:bell, :close, 3),
+    ]),
+    deal_with([
+      (:anvil, :opening, 3),
+      (:anvil, :middle, 4),
+      (:anvil, :close, 4),
+      (:bell, :close, 2),
+    ]),
+  ]
+
+  expect worth_of_passing(ride.view(), deals) == -25.0
+  expect best_call(ride.view(), deals, deals) == call
+  make_calls(edit ride, "5C -")
+  expect worth_of_passing(ride.view(), deals) == -5.0
 }

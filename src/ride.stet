@@ -48,8 +48,12 @@ pub fn View.turn(self) -> Turn {
     return :lapsed(:drowned_out)
   }
 
-  if top.hum.raised_by(question.step_count()) is none { return :lapsed(:no_room) }
+  if not has_room(question, top.hum) { return :lapsed(:no_room) }
   :asked(Asked { question, tune: asking.hum.tune, top: top.hum })
+}
+
+pub fn has_room(question: Question, top: Hum) -> Bool {
+  top.raised_by(question.step_count()) is not none
 }
 
 // The hum that this hand has to answer with, if there's a question to answer.
