@@ -85,15 +85,16 @@ fn Occasion.includes_at(self, other: Occasion, hum: Hum, answering: Hum?) -> Boo
 
 pub fn Book.new() -> Book { Book {} }
 
-// Where lines overlap, the later one wins. A hum that no line covers promises nothing.
+// Where lines overlap, the later one wins.
+pub fn Book.line_for(self, hum: Hum, answering: Hum?) -> read Line? {
+  @lines.last_where(line => line.occasion.applies(hum, answering))
+}
+
+// A hum that no line covers promises nothing.
 pub fn Book.meaning(self, hum: Hum, answering: Hum?) -> Meaning {
   claim result == meaning_in(@lines, hum, answering)
 
-  for line in reverse @lines {
-    if line.occasion.applies(hum, answering) { return line.meaning }
-  }
-
-  meaning.nothing
+  @line_for(hum, answering)?.meaning else meaning.nothing
 }
 
 spec fn meaning_in(lines: [Line], hum: Hum, answering: Hum?) -> Meaning {

@@ -332,3 +332,21 @@ test "think goes by what Gwen's step promises and by what it denies" {
     == "  Gwen   3 Canary  answers (promises 2 Canary closes, and denies 3+ Canary; 4+ Drift)"
   expect say(edit game, "think").contains("  Canary   2.0 ")
 }
+
+test "a rehearsal has a row for each line that asks, and for no other" {
+  var game = Game { ..Game(1), rehearsal_deals: 8 }
+  expect say(edit game, "rehearse").lines().size == 5
+
+  for line in ["clear", echo_line, "7A = 7+ this", "after 8C 8D = nothing ask 0 echoes"] {
+    _ = say(edit game, line)
+  }
+
+  [heading, echoes, unused, _] = say(edit game, "rehearse").lines()[4..] else panic("two rows")
+  expect heading == "  Questions asked        answered     lapsed"
+  expect unused
+    == "            0            0            0            after 8C 8D = nothing ask 0 echoes"
+  expect echoes.ends_with(" open 1A = nothing ask 0 echoes; 1 echoes")
+  [asked, answered, lapsed, ..] =
+    echoes.words().filter_map(word => word.to_int()) else panic("three counts")
+  expect answered > 0 and answered + lapsed == asked
+}

@@ -2,19 +2,27 @@
 // with the pairs changing hands, so that good cards favor neither book.
 import cores
 import random
-import ./cards { Deal, Seat }
+import ./book { Line, Occasion }
+import ./cards { Deal, Pair, Seat }
 import ./computer
 import ./ride { Books, Ride }
 
+// One time that a book's line for this occasion asked. Computers answer unless the question lapses.
+pub data Asking { occasion: Occasion, is_answered: Bool }
+
 // How one book fared.
-pub data Record { led: Size = 0, made: Size = 0, points: Size = 0 }
+pub data Record { led: Size = 0, made: Size = 0, points: Size = 0, askings: List<Asking> = [] }
+
+// How one line's question fared.
+pub data Tally { line: Line, answered: Size, lapsed: Size }
 
 pub data Report {
   rides: Size,
   ours: Record,
   theirs: Record,
-  margin: F64,  // our lead in points a ride
-  luck: F64,    // two standard errors of the margin
+  margin: F64,                  // our lead in points a ride
+  luck: F64,                    // two standard errors of the margin
+  questions: List<Tally> = [],  // one for each line of ours that asks
 }
 
 pub type Deals = Int where it >= 2
@@ -25,13 +33,22 @@ pub fn rehearse(books: Books, deals: Deals, seed: Int) -> Report {
   leads = results.map(((ours, theirs)) => F64(ours.points - theirs.points) / 2.0)
   margin = leads.sum() / F64(deals)
   variance = leads.sum(lead => (lead - margin).powi(2)) / F64(deals - 1)
+  ours = total(results.map(result => result.0))
+  asking_lines = books.us.lines.filter(line => line.meaning.question is not none)
   Report {
     rides: 2 * deals,
-    ours: total(results.map(result => result.0)),
+    ours,
     theirs: total(results.map(result => result.1)),
     margin,
     luck: 2.0 * (variance / F64(deals)).sqrt(),
+    questions: asking_lines.map(line => tally(line, ours.askings)),
   }
+}
+
+fn tally(line: Line, askings: [Asking]) -> Tally {
+  own = askings.filter(asking => asking.occasion == line.occasion)
+  answered = own.count(asking => asking.is_answered)
+  Tally { line, answered, lapsed: own.size - answered }
 }
 
 fn total(records: [Record]) -> Record {
@@ -39,6 +56,7 @@ fn total(records: [Record]) -> Record {
     led: records.sum(record => record.led),
     made: records.sum(record => record.made),
     points: records.sum(record => record.points),
+    askings: records.flat_map(record => record.askings),
   }
 }
 
@@ -61,13 +79,31 @@ fn play(take ride: Ride, starting_rng: random.Rng) -> (Record, Record) {
   var rng = copy starting_rng
   computer.finish(edit ride, edit rng)
   song = ride.song() else return (Record {}, Record {})
-  is_made = song.award.pair == song.top.seat.pair
+  pair = song.top.seat.pair
+  is_made = song.award.pair == pair
   leaders = Record {
     led: 1,
     made: if is_made { 1 } else { 0 },
     points: if is_made { song.award.points } else { 0 },
+    askings: askings_by(pair, ride),
   }
 
-  others = Record { points: if is_made { 0 } else { song.award.points } }
-  if song.top.seat.pair == :us { (leaders, others) } else { (others, leaders) }
+  others = Record {
+    points: if is_made { 0 } else { song.award.points },
+    askings: askings_by(pair.other(), ride),
+  }
+
+  if pair == :us { (leaders, others) } else { (others, leaders) }
+}
+
+fn askings_by(pair: Pair, ride: Ride) -> List<Asking> {
+  published = if pair == :us { ride.books.us } else { ride.books.rivals }
+  bids = ride.auction.bids
+  asking =
+    bids.filter(bid => bid.seat.pair == pair and ride.books.message(bid).question() is not none)
+  asking.map(bid => Asking {
+    occasion: published.line_for(bid.hum, bid.answering)?.occasion
+      else panic("only a line can ask"),
+    is_answered: bids.any(later => later.answering == bid.hum and later.step is not none),
+  })
 }

@@ -1,5 +1,5 @@
 import ./book
-import ./helpers { make_calls, sorted_ride }
+import ./helpers { echo_line, make_calls, sorted_ride }
 import ./stock_books
 
 test "a book ties exactly with itself" {
@@ -36,4 +36,29 @@ test "a ride's record has the leaders' song, and the points of whoever scored" {
   var ride = sorted_ride("")
   make_calls(edit ride, calls)
   expect play(ride, random.new(1)) == (ours, theirs)
+}
+
+test "a question counts for the line that gave its hum a meaning, and never for a step" {
+  (calls, expected) = each(
+    ("1A - 1B - - -", "0/0 1/0"),
+    ("1B - 1C - - -", "1/0 0/0"),
+    ("1A 4A 4B - - -", "0/0 0/1"),
+    ("1A - 1B - 1C 4A - - -", "0/1 1/0"),
+    ("- 1B - 1C - - -", "0/0 0/0"),
+  )
+
+  var ride = sorted_ride("1* = nothing ask 0 echoes\n{echo_line}", "1B = nothing ask 4 echoes")
+  make_calls(edit ride, calls)
+  (ours, _) = play(ride, random.new(1))
+  tallies = ride.books.us.lines.map(line => tally(line, ours.askings))
+  expect tallies.map(its => "{its.answered}/{its.lapsed}").join(" ") == expected
+}
+
+test "a book's questions are counted from both sides of each deal, and the rivals' aren't" {
+  // 1A is the only hum that one book allows, and the other allows none.
+  gagged = [1, 2, 3, 4, 5, 6, 7, 8].map(level => "{level}* = 5+ echoes").join("\n")
+  (asking, silent) = (book.parse("{gagged}\n{echo_line}"), book.parse(gagged))
+  expect rehearse(Books { us: asking, rivals: silent }, 4, 1).questions
+    == [Tally { line: book.parse_line(echo_line), answered: 8, lapsed: 0 }]
+  expect rehearse(Books { us: silent, rivals: asking }, 4, 1).questions == []
 }

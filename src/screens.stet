@@ -2,7 +2,7 @@
 import ./auction { Call }
 import ./cards { Card, Deal, Part, Seat, Tune, held }
 import ./lyrics
-import ./rehearsal { Record, Report }
+import ./rehearsal { Record, Report, Tally }
 import ./ride { Lapse, Ride, Song, View }
 import ./verses
 
@@ -128,13 +128,25 @@ pub fn report(rehearsed: Report) -> Text {
     "Your book is behind by {gap}."
   }
 
-  [
+  var lines: List<Text> = [
     "Stand-ins rode {rehearsed.rides.with_commas()} times, and each book got the same cards.",
     row("", ["songs led", "songs made", "points"]),
     record_row("Yours", rehearsed.ours),
     record_row("Theirs", rehearsed.theirs),
-    verdict,
-  ].join("\n")
+  ]
+
+  if not rehearsed.questions.is_empty() {
+    lines.push(row("Questions", ["asked", "answered", "lapsed"]))
+    lines += rehearsed.questions.map(tally => tally_row(tally))
+  }
+
+  lines.push(verdict)
+  lines.join("\n")
+}
+
+fn tally_row(tally: Tally) -> Text {
+  counts = [tally.answered + tally.lapsed, tally.answered, tally.lapsed]
+  row("", counts.map(count => count.with_commas()) + [tally.line.text()])
 }
 
 fn record_row(label: Str, record: Record) -> Text {

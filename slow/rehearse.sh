@@ -1,0 +1,20 @@
+#!/bin/sh
+# Full rehearsals, which are too slow for the gate. After `stet build`, run slow/rehearse.sh.
+set -e
+program=${PROGRAM:-tmp/main}
+
+# The first book has no question, so its report is what it was before there were any.
+test "$(echo rehearse | "$program" | tail -n 6)" = "\
+Stand-ins rode 4,000 times, and each book got the same cards.
+            songs led    songs made   points
+  Yours     2,293        1,831        20,893
+  Theirs    1,707        1,330        23,157
+Your book is behind by 0.57 points a ride, give or take 0.28.
+Good night."
+
+# A question is asked and answered, and each asking is either answered or lapses.
+printf 'clear\nopen 1A = nothing ask 0 echoes; 1 echo\nafter 8C 8D = nothing ask 0 echoes\nrehearse\n' \
+  | "$program" | tr -d , | awk '
+    $4 == "open" && $2 > 0 && $1 == $2 + $3 { rows++ }
+    $4 == "after" && $2 == 0 && $1 == $3 { rows++ }
+    END { exit rows != 2 }'
