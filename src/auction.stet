@@ -83,6 +83,8 @@ pub type Auction {
   claim every bid in @bids {
     bid.answering is not some(partners) or bid.hum.is_above(partners)
   }
+  // Since the top hum, the turn has moved on only by passes.
+  claim if @bids.last() is some(top) { Int(@turn) == (Int(top.seat) + 1 + @passes) % 4 }
 
 pub type Refusal = over | too_low(Hum)
 

@@ -1,9 +1,10 @@
 // One ride up the shaft: a deal, the humming, and the song at the surface.
-import ./auction { Auction, Bid, Call, Hum }
+import ./auction { Auction, Bid, Call, Hum, rung }
 import ./book { Book }
 import ./cards { Card, Deal, Seat, Tune }
 import ./meaning { Meaning }
 import ./message { Message, is_true_of }
+import ./promise { Promise }
 import ./question { Question }
 import ./score { Award }
 import ./step { Step }
@@ -26,6 +27,14 @@ fn Books.meaning(self, bid: Bid) -> Meaning {
 }
 
 pub fn Books.message(self, bid: Bid) -> Message {
+  // A step takes the place of what the book says, and never asks.
+  claim if bid.step is some(step) {
+    result == :step(step) and result.question() is none
+  } else {
+    result == :by_the_book(@meaning(bid), bid.hum.tune)
+      and result.question() == @meaning(bid).question
+  }
+
   if bid.step is some(step) { :step(step) } else { :by_the_book(@meaning(bid), bid.hum.tune) }
 }
 
@@ -162,6 +171,57 @@ pub fn Ride.bluff(edit self, call: Call) {
   claim if fails { self == old self } else { is_after(@auction, (old self).view(), call) }
 
   @auction.call(call, @view().step(call))
+}
+
+// The rules for questions, followed from one call, through the rival's, to the partner's turn.
+pub proof fn questions_reach_the_partner(
+  asker: View,
+  call: Call,
+  rival: View,
+  between: Call,
+  partner: View,
+) {
+  require is_after(rival.auction, asker, call), is_after(partner.auction, rival, between)
+  require partner.books == asker.books, not asker.auction.is_over()
+
+  claim if call is :hum(asking) and asker.message(asking).question() is some(question) {
+    spec top = if between is :hum(rivals) { rivals } else { asking }
+    if (between is :hum(_) and top.verses >= 4) or rung(top) + question.answers.size + 1 > 31 {
+      partner.turn() is :lapsed(_) and has_no_steps(partner)
+    } else {
+      has_steps(partner, question.answers, asking.tune, top)
+        and partner.right_step() is some(right)
+        and is_first_kept(rung(right) - rung(top) - 1, question.answers, partner.hand, asking.tune)
+    }
+  } else {
+    partner.turn() is :ordinary and has_no_steps(partner)
+  }
+}
+
+spec fn has_no_steps(view: View) -> Bool {
+  view.right_step() is none and every hum: Hum { view.bid(hum).step is none }
+}
+
+// From just above the top hum, each step promises its answer and denies the earlier ones.
+spec fn has_steps(view: View, answers: [Promise], tune: Tune, top: Hum) -> Bool {
+  every hum: Hum {
+    spec at = rung(hum) - rung(top) - 1
+    if view.bid(hum).step is some(said) {
+      0 <= at <= answers.size
+        and said.answer == answers.get(at)
+        and said.denied == answers[..at]
+        and said.tune == tune
+    } else {
+      at < 0 or at > answers.size
+    }
+  }
+}
+
+// The position after the last answer stands for "none of those".
+spec fn is_first_kept(at: Int, answers: [Promise], hand: [Card], tune: Tune) -> Bool {
+  0 <= at <= answers.size
+    and (at == answers.size or promise.is_true_of(answers[at], hand, tune))
+    and every earlier in answers[..at] { not promise.is_true_of(earlier, hand, tune) }
 }
 
 pub data Song { top: Bid, verses: List<Verse>, award: Award }
