@@ -9,6 +9,7 @@ import ./command
 import ./game { Game }
 import ./helpers { hum }
 import ./plain_rules { most_by_search, proper_verses, without }
+import ./promise { Promise }
 
 // A miner is a position in this list, and a pair is that position modulo two.
 const miners = ["You", "Idris", "Gwen", "Mair"]
@@ -64,22 +65,32 @@ fn published(listing: Str) -> Book { book.parse(listing.lines()[1..].join("\n"))
 // All that a ride printed, and the hums that the player had to bluff.
 data Transcript { shown: Text, bluffs: List<Hum> }
 
-// The player passes, or tries a hum at random and bluffs it if the hand contradicts it.
+// The player passes or tries a hum at random, and bluffs if that contradicts the hand or ducks a
+// question.
 fn play_ride(edit game: Game, edit rng: random.Rng) -> Transcript {
   var shown = say(edit game, "ride"), bluffs = List<Hum>()
   while not shown.contains("Daylight.") {
-    rung = rng.below(24)
+    // After a question, the hums around the right step are the ones to try.
+    rung = if shown.lines().last()?.cut_text(" would answer") is some((right, some(_))) {
+      ((ladder.find(hum(right.trim())) else panic("a hum")) + rng.below(5) - 2).clamp(0, 31)
+    } else {
+      rng.below(24)
+    }
+
     tried = ladder[rung]
     is_pass = rng.chance(0.3)
-    var answer = say(edit game, if is_pass { "pass" } else { tried.code() })
-    if answer.contains("which you don't hold") {
-      answer = say(edit game, "bluff {tried.code()}")
-      bluffs.push(tried)
+    typed = if is_pass { "pass" } else { tried.code() }
+    var answer = say(edit game, typed)
+    if answer.contains("which you don't hold") or answer.starts_with("Gwen has asked") {
+      answer = say(edit game, "bluff {typed}")
+      if not is_pass and not answer.starts_with("That's too low.") { bluffs.push(tried) }
     }
 
     // The call that's made is the one that was typed, and only a low hum is turned away.
-    is_too_low =
-      ladder[rung..].any(higher => shown.contains(" {higher.title().pad_end(9)} promises"))
+    is_too_low = ladder[rung..].any(higher => {
+      ["promises", "answers"].any(verb => shown.contains(" {higher.title().pad_end(9)} {verb}"))
+    })
+
     expect answer.starts_with(
       if is_pass {
         "  You    pass\n"
@@ -98,6 +109,27 @@ fn play_ride(edit game: Game, edit rng: random.Rng) -> Transcript {
 
 data Top { pair: Size, hum: Hum }
 
+// A question that's waiting for a miner's next turn.
+data Waiting { answers: List<Promise>, tune: Tune }
+
+fn Waiting.first_kept(self, hand: [Card]) -> Size {
+  @answers.find_where(answer => answer.is_kept_by(hand, @tune)) else @answers.size
+}
+
+// Checks how the step for the answer at this position is shown.
+fn check_step(line: Str, asked: Waiting, at: Size) {
+  texts = asked.answers.map(answer => answer.text(asked.tune))
+  denial = "denies {texts[..at].join("; ")}"
+  expect line[19..]
+    == if at == 0 {
+      "answers (promises {texts[0]})"
+    } else if at < texts.size {
+      "answers (promises {texts[at]}, and {denial})"
+    } else {
+      "answers none of those ({denial})"
+    }
+}
+
 // Checks each call, and returns the hum that stands.
 fn check_humming(
   humming: Str,
@@ -108,21 +140,45 @@ fn check_humming(
 ) -> Top? {
   var turn = opener, passes = 0, top: Top? = none
   var last_hums: List<Hum?> = [none, none, none, none]
+  var waiting: List<Waiting?> = [none, none, none, none]
+  var lapses_shown = 0  // since the last call
   for line in humming.lines() {
+    if line.contains("has lapsed") { lapses_shown += 1 }
     [miner, call, ..] = line.words().list() else continue
     if not miners.has(miner) { continue }
     expect miner == miners[turn] and passes < if top is none { 4 } else { 3 }
+    top_rung = top.map(its => ladder.find(its.hum) else -1) else -1
+    var asked = waiting[turn].take()
+    has_lapsed = asked is some(its)
+      and ((passes == 0 and ladder[top_rung].verses >= 4) or top_rung + its.answers.size + 1 > 31)
+    expect lapses_shown == if has_lapsed { 1 } else { 0 }
+    lapses_shown = 0
+    if has_lapsed { asked = none }
+
     if call == "pass" {
+      expect turn == 0 or asked is none
       passes += 1
     } else {
-      (called, some(promised)) = line[8..].cut_text(" promises ") else panic("not a hum")
-      made = hum(called.trim())
-      expect (ladder.find(made) else -1) > (top.map(its => ladder.find(its.hum) else -1) else -1)
+      made = hum(line[8..18].trim())
+      step = (ladder.find(made) else -1) - top_rung - 1
+      expect step >= 0
 
       meaning = books[turn % 2].meaning(made, last_hums[(turn + 2) % 4])
-      expect promised == meaning.describe(made.tune)
-      expect meaning.promise.is_kept_by(hands[turn], made.tune)
-        == not (turn == 0 and bluffs.has(made))
+      is_honest = if asked is some(its) {
+        step == its.first_kept(hands[turn])
+      } else {
+        meaning.promise.is_kept_by(hands[turn], made.tune)
+      }
+
+      expect is_honest == not (turn == 0 and bluffs.has(made))
+      if asked is some(its) and step <= its.answers.size {
+        check_step(line, its, step)
+      } else {
+        expect line[19..] == "promises {meaning.describe(made.tune)}"
+        waiting[(turn + 2) % 4] =
+          meaning.question.map(its => Waiting { answers: its.answers, tune: made.tune })
+      }
+
       top = Top { pair: turn % 2, hum: made }
       last_hums[turn] = made
       passes = 0
@@ -171,15 +227,21 @@ fn check_hands(humming: Str, surface: Str) -> List<List<Card>> {
   hands
 }
 
-fn check_rides(seed: Int, rides: Size) {
+const answers = ["0-1 this", "0 echoes, 3+ next", "2-3 this or 2+ echoes", "1+ this closes"]
+
+// Returns all that the rides printed.
+fn check_rides(seed: Int, rides: Size, has_questions: Bool = false) -> Text {
   var game = Game(seed), rng = random.new(seed), totals = [0, 0]
-  var deals = Set<List<List<Card>>>()
+  var deals = Set<List<List<Card>>>(), printed = ""
   for ride in 0..rides {
     // The player's book changes every day, and the rivals' never does.
-    _ = say(edit game, "{1 + rng.below(5)}* = {rng.below(6)}+ this/echoes")
+    var line = "{1 + rng.below(5)}* = {rng.below(6)}+ this/echoes"
+    if has_questions { line.add(" ask {answers[rng.below(4)..].join("; ")}") }
+    _ = say(edit game, line)
     books = [published(say(edit game, "book")), published(say(edit game, "rivals"))]
 
     transcript = play_ride(edit game, edit rng)
+    printed.add(transcript.shown)
     (humming, some(surface)) = transcript.shown.cut_text("Daylight.") else panic("it ended")
     expect humming.starts_with("{days[ride % 6]}. ")
     hands = check_hands(humming, surface)
@@ -202,14 +264,26 @@ fn check_rides(seed: Int, rides: Size) {
       totals = [0, 0]
     }
   }
+
+  printed
 }
 
 test "two weeks and a day are played by the rules, from what's printed" {
   set_time_limit(120s)
-  check_rides(each(0..4), 13)
+  _ = check_rides(each(0..4), 13)
 }
 
 test "so are the first rides of any seed" (seed: Int) {
   set_time_limit(120s)
-  check_rides(seed, 2)
+  _ = check_rides(seed, 2)
+}
+
+test "so are rides with questions, whoever asks and whether or not they lapse" {
+  set_time_limit(120s)
+  printed = List.filled_by(4, seed => check_rides(seed, 13, has_questions: true)).join("\n")
+  for miner in ["You", "Gwen"] {
+    expect rows(printed, miner).any(words => words.has("answers"))
+  }
+
+  expect printed.contains("has lapsed")
 }
