@@ -27,6 +27,20 @@ The first says that any hum of four verses promises at least four cards that are
 
 A slash counts several sorts of card together, and is refused where it could be read two ways. Call a sort full if it names both a tune and a part, where `this` and `next` are tunes and `fragments` isn't. Within one count, a part with no tune can't come anywhere after a full sort, and a tune with no part can't come anywhere before one. So for `Bell openings/middles`, write `Bell openings/Bell middles` if you mean only Bell's, or `middles/Bell openings` if you mean every tune's. For `Bell/Canary openings`, write `Bell openings/Canary openings` or `Canary openings/Bell`.
 
+## Asking questions
+A meaning may end with `ask` and one to four answers, with semicolons between them:
+
+    open 1* = 4+ this ask 0-2 this; 3 this; 4 this
+    open 1A = nothing ask 0 echoes; 1 echo
+
+The hum promises what's before `ask`. Each answer is a promise about the partner's hand, where `this` and `next` go by the asking hum's tune. There's always one more answer, unwritten and last: none of those.
+- **The partner answers on its next turn, in steps.** The first step is the hum just above the top hum, whoever made that, the second is the next hum up, and so on. The right one is for the first answer that the hand keeps. So if you ask for echoes with 1A and Idris hums 2A, Gwen hums 2B with none, 2C with one and 2D with more, whatever that may cost.
+- **A step promises its answer and denies the earlier ones.** That takes the place of what the book says of that hum, so a step never asks. Otherwise it's like any hum: it can stand and be sung, and it counts for `reply`, `raise` and `after`.
+- **A question lapses** if the rival in between hums four verses or more, or if there's no room up to 8D for every step, including the unwritten one. The game says so, and the partner has an ordinary turn.
+- **When Gwen asks,** the prompt gives your right step, and any other call takes a `bluff`. Another step is believed as that step's answer, a hum beyond the steps means what the book says, and `bluff pass` is just a pass. A bluffed hum that asks still asks.
+- **Gwen counts an answer as news,** so she may ask with a hum that promises nothing. She doesn't take your answer as a wish to sing that tune, and may outbid it to lose fewer points.
+- **`rehearse`** has a row for each line that asks, with the times that it was asked, was answered and lapsed.
+
 ## Keeping your book
 Start with `tmp/main --book my.book`, and each change to your book is saved there before it's answered, so Ctrl-C loses nothing. Scores and rides aren't saved.
 - Until the file exists, you have the first book. The file is made at your first change.
@@ -39,8 +53,9 @@ Without `--book`, no file is touched. `quit` then prints your book if you change
 
 ## What's proved, and what's tested
 Proved, for every deal and every book:
-- **Promises.** No computer player's hum contradicts its hand under its pair's book, and the computer only chooses calls that are allowed. Nor does yours, unless you bluff. Each hum on offer to you would be accepted.
-- **Books.** A ride is played under the two books that the game holds. Yours changes only when you ask, and never during a ride, and the rivals' never changes. A hum means what the last line that covers it says, with `open`, `reply`, `raise` and `after` as the game explains them. A new line takes effect wherever it applies and changes no other meaning. It takes out just the lines that it wholly covers, and `forget` takes out just the line for that occasion.
+- **Promises.** No computer player's hum contradicts its hand under its pair's book, or for a step, under what it promises and denies. The computer only chooses calls that are allowed. Nor does yours, unless you bluff. Each hum on offer to you would be accepted.
+- **Questions.** A question lapses just as described above. If it doesn't, a computer player answers with the step for the first answer that its hand keeps, and so do you unless you bluff. That step is true of the hand, and no other is. Each step promises its own answer and denies the earlier ones, by the asking hum's tune, and never asks. No hum is a step except on the partner's next turn.
+- **Books.** A ride is played under the two books that the game holds. Yours changes only when you ask, and never during a ride, and the rivals' never changes. Unless it's a step, a hum promises and asks what the last line that covers it says, with `open`, `reply`, `raise` and `after` as the game explains them. A new line takes effect wherever it applies and changes no other meaning. It takes out just the lines that it wholly covers, and `forget` takes out just the line for that occasion.
 - **Your book's file.** When a game with a file works out its answer to a command that changed your book, it has either saved that book or noted that the save failed. Only a command to change the book writes the file. No file is written unless it was read without a bad line at the start, or found missing.
 - **Dealing.** Only `ride` deals the cards. A blank line changes nothing, and is answered with the prompt.
 - **The humming.** Every hum is higher than the one before, in the order 1A to 8D, and none is made twice. The turn goes round, and so does the opener. The humming ends after three passes, or four if nobody has hummed, and can't go on for ever. No computer calls in your place, and a refused call changes nothing.
@@ -48,13 +63,13 @@ Proved, for every deal and every book:
 - **Points.** The top bidders get the points exactly when they make at least the verses that they claimed, in the amounts above. Each ride is added once, to the total of the pair that scored. After six, the week goes to the pair with more points, and the totals start again.
 - **Hidden cards.** Given the same random numbers, a computer's call is the same whatever the other three hold, and no hand affects the numbers that are left for later turns. The hand that you're shown at the start of a ride is yours. While it's your turn, no answer depends on the other hands, even that of `think`, until you make a call that's accepted.
 
-The proofs stop at the values that the game works out. They don't cover reading what you type, or turning those values into lines. Nor do they say that a command is answered at all, without a crash, or that a computer ever does anything but pass.
+The proofs stop at the values that the game works out. They don't cover reading what you type, or turning those values into lines. Nor do they say that a command is answered at all, without a crash, or that a computer ever does anything but pass or answer.
 
 Only tested:
-- What's printed, including the hands and the rows of verses at the surface, the standings, and the books that `book` and `rivals` list. A referee (src/referee.tests) plays whole weeks, and checks the printed lines against its own copy of the rules.
-- Reading commands, hums, meanings and a book's file, including the rule about slashes, and that a saved or printed book reads back the same.
+- What's printed, including the hands and the rows of verses at the surface, the standings, questions, answers and lapses, and the books that `book` and `rivals` list. A referee (src/referee.tests) plays whole weeks, and checks the printed lines against its own copy of the rules.
+- Reading commands, hums, meanings and a book's file, including the rules for slashes and for writing questions, and that a saved or printed book reads back the same, with its questions.
 - That `--book` puts the file to use, that a failed save is reported, and that the file holds a whole book with each saved change after a kill, a power cut or a disk fault.
 - That the deck has four of each card, that each ride gets a different deal, and that every hum that fits your hand is offered.
-- The computers' judgment and the odds from `think`, which come from a sample of imagined deals, and the figures of a rehearsal. The sample is compared with real deals, for promises drawn at random.
+- The computers' judgment and the odds from `think`, which come from a sample of imagined deals, and the figures of a rehearsal. The sample is compared with real deals, for promises and answers drawn at random. slow/rehearse.sh checks two full rehearsals, and is run by hand.
 
 Checked as the game runs: indexes and sums that the compiler hasn't proved safe, and that an imagined deal has 52 cards. A failure there stops the program.

@@ -350,3 +350,10 @@ test "a rehearsal has a row for each line that asks, and for no other" {
     echoes.words().filter_map(word => word.to_int()) else panic("three counts")
   expect answered > 0 and answered + lapsed == asked
 }
+
+test "the guide's example questions can be typed in" {
+  var game = Game(1)
+  examples = guide.meanings.lines().filter(line => line.contains(" ask "))
+  expect examples.size == 2
+  for line in examples { expect say(edit game, line).starts_with("Written: ") }
+}

@@ -59,6 +59,17 @@ pub const meanings = """
     one ("this" and "next" are tunes, and "fragments" isn't). These are refused:
     Bell openings/middles   write Bell openings/Bell middles, or middles/Bell openings
     Bell/Canary openings    write Bell openings/Canary openings, or Canary openings/Bell
+  A QUESTION  can end a line: "ask", and one to four answers with semicolons between.
+    open 1* = 4+ this ask 0-2 this; 3 this; 4 this
+    open 1A = nothing ask 0 echoes; 1 echo
+    Each answer is a promise about the partner's hand, where "this" and "next" go by
+    the asking hum. There's always one more, unwritten and last: none of those.
+  THE PARTNER  must answer on its next turn, in steps. The hum just above the top hum
+    gives the first answer, the next hum up the second, and so on. The right step is
+    for the first answer that the hand keeps. It promises that answer and denies the
+    earlier ones, in place of what the book says. It can stand, and be sung.
+  A QUESTION LAPSES  if the rival in between hums four verses or more, or if there's
+    no room up to 8D for every step. The partner then has an ordinary turn.
   Where lines overlap, the later one wins. Any other hum promises nothing.
   Type rehearse to see how well your book does.
   """
@@ -68,6 +79,7 @@ pub const help = """
     2B, 2 Bell     hum                      pass       stay silent this turn
     bluff 2B       hum against your book    hums       what your hand can hum
     hand           see your cards again     think      the odds, from the hums so far
+    bluff pass     pass, even if Gwen has asked you a question
   At the pit bottom
     ride           deal, and start up
     2B = 4+ Bell   write a meaning          forget 2B  take that line out
