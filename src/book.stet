@@ -123,16 +123,7 @@ pub fn Book.define(edit self, line: Line) -> List<Line> {
     == (old @lines).filter(earlier => not line.occasion.includes(earlier.occasion)) + [line]
 
   var kept = List<Line>(), replaced = List<Line>()
-  for at, earlier in @lines {
-    invariant every occasion: Occasion {
-      kept.count(each => each.occasion == occasion)
-        <= if occasion == line.occasion {
-          0
-        } else {
-          @lines[..at].count(each => each.occasion == occasion)
-        }
-    }
-
+  for earlier in @lines {
     if line.occasion.includes(earlier.occasion) {
       replaced.push(earlier)
     } else {

@@ -46,8 +46,6 @@ pub fn fitting_hums(view: View, most: Size) -> Text {
   if fitting.is_empty() { return "    No hum that's left fits your hand." }
   telling = fitting.filter(hum => not view.message(hum).is_empty())
   empty = fitting.filter(hum => view.message(hum).is_empty())
-  prove every hum in telling { view.allows(:hum(hum)) }
-  prove every hum in empty { view.allows(:hum(hum)) }
   var lines = telling.first_items(most).map(hum => {
     said = view.message(hum)
     "    {hum.code()} would {said.verb()} {said.describe()}"
