@@ -13,7 +13,10 @@ pub type Cue = always | open | reply | raise | after(Hums)
 pub data Occasion { cue: Cue, hums: Hums } where can_arise(cue, hums)
 pub data Line { occasion: Occasion, meaning: Meaning }
 
-pub type Book { pub readonly lines: List<Line> = [] }
+pub type Book {
+  pub readonly lines: List<Line> = [],
+  pub limit: Hum? = none,  // the highest hum that a computer player with this book may choose
+}
   // No two lines are for the same occasion, so forgetting one leaves no twin behind.
   claim every occasion: Occasion { @lines.count(line => line.occasion == occasion) <= 1 }
 
@@ -161,13 +164,36 @@ pub fn Occasion.text(self) -> Text {
 
 pub fn Line.text(self) -> Text { "{@occasion.text()} = {@meaning.text()}" }
 
+pub fn limit_text(limit: Hum) -> Text { "limit {limit.code()}" }
+
+// The limit and then each meaning, as the player would type them.
+pub fn Book.entries(self) -> List<Text> {
+  var entries = @lines.map(line => line.text())
+  if @limit is some(limit) { entries.insert(0, limit_text(limit)) }
+  entries
+}
+
 // Writes the book as `parse` reads it.
-pub fn Book.text(self) -> Text { @lines.map(line => "  {line.text()}").join("\n") }
+pub fn Book.text(self) -> Text { @entries().map(entry => "  {entry}").join("\n") }
 
 pub fn parse(text: Str) -> Book {
   var book = Book()
-  for line in text.lines() { _ = book.define(parse_line(line)) }
+  for line in text.lines() {
+    if line.trim().strip_prefix("limit ") is some(hum) {
+      book.limit = parse_limit(hum)
+    } else {
+      _ = book.define(parse_line(line))
+    }
+  }
+
   book
+}
+
+// Reads what follows the word "limit".
+pub fn parse_limit(text: Str) -> Hum {
+  auction.parse_hum(text) else fail Unreadable {
+    message: "A limit is one hum, of 1 to 8 verses and a tune, as in limit 4D or limit 4 Drift.",
+  }
 }
 
 pub fn parse_line(text: Str) -> Line {

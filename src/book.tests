@@ -43,8 +43,9 @@ test "a line that can't be read is refused" {
   expect parse_line(line) fails Unreadable { .. }
 }
 
-test "a book reads back as it was written" (lines: List<Line>) {
+test "a book reads back as it was written" (lines: List<Line>, limit: Hum?) {
   var book = Book()
+  book.limit = limit
   for line in lines { _ = book.define(line) }
   expect parse(book.text()) == book
 }

@@ -1,4 +1,4 @@
-// The file that keeps the player's book between games, with a meaning on each line.
+// The file that keeps the player's book between games, with a meaning or a limit on each line.
 import io
 import printf
 import ./book { Book }
@@ -6,7 +6,7 @@ import ./command { Command }
 import ./game { Game }
 import ./stock_books
 
-const only_meanings = "A book holds only meanings, as in: open 1* = 4+ this"
+const only_entries = "A book holds only meanings and a limit, as in: open 1* = 4+ this"
 
 // `number` counts from 1, and includes blank lines.
 pub data BadLine { number: Int, reason: Text }
@@ -51,7 +51,7 @@ fn BookFile.farewell(self, playing: Game) -> Text {
   "Your book is kept in {printf.replace_control_chars(@path.display())}.\nGood night."
 }
 
-fn contents(kept: Book) -> Text { kept.lines.map(line => "{line.text()}\n").join("") }
+fn contents(kept: Book) -> Text { kept.entries().map(entry => "{entry}\n").join("") }
 
 // Until the file is made, the player has the first book.
 pub fn load(path: Path) -> Book {
@@ -75,17 +75,22 @@ fn parse(text: Str) -> Book {
     typed = command.parse(line) catch unreadable {
       fail BadLine {
         number: at + 1,
-        reason: if line.has('=') { unreadable.message } else { only_meanings },
+        reason: if looks_like_entry(line) { unreadable.message } else { only_entries },
       }
     }
 
     match typed {
       :change(:define(meaning)) => _ = kept.define(meaning)
+      :change(:limit(hum)) => kept.limit = hum
       :blank => {}
       :change(:clear) if kept.lines.is_empty() => {}  // `quit` prints one before the meanings.
-      else => fail BadLine { number: at + 1, reason: only_meanings }
+      else => fail BadLine { number: at + 1, reason: only_entries }
     }
   }
 
   kept
+}
+
+fn looks_like_entry(line: Str) -> Bool {
+  line.has('=') or line.lower_ascii().words().first() == "limit"
 }

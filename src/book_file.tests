@@ -12,7 +12,7 @@ test "any other line is refused, with its number" {
 
 test "a line that's no meaning isn't answered as a mistyped command" {
   expect parse(each("ride", "Good night.")) fails BadLine {
-    reason: "A book holds only meanings, as in: open 1* = 4+ this",
+    reason: "A book holds only meanings and a limit, as in: open 1* = 4+ this",
     ..,
   }
 }
@@ -25,5 +25,23 @@ test "a book that's saved, listed or printed on quitting reads back the same" (
   expect parse(contents(playing.book())) == playing.book()
   for shown in [playing.respond(:book), playing.farewell_with_book()] {
     expect parse(shown.lines().filter(line => line.starts_with("  ")).join("\n")) == playing.book()
+  }
+}
+
+test "a limit may be on any line, and the last one wins" {
+  text = each(
+    "limit 3A\n1* = 4+ this\nlimit 5B",
+    "clear\n  LIMIT\t5 bell\n1* = 4+ this",
+    "limit 5B\nclear\n1* = 4+ this",
+  )
+
+  expect contents(parse(text)) == "limit 5B\n1* = 4+ this\n"
+}
+
+test "a bad limit is refused with its own reason, and a file can't forget one" {
+  expect parse("limit 4D\nforget limit") fails BadLine { number: 2, .. }
+  expect parse(each("limit", " Limit 9A")) fails BadLine {
+    number: 1,
+    reason: "A limit is one hum, of 1 to 8 verses and a tune, as in limit 4D or limit 4 Drift.",
   }
 }

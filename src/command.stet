@@ -22,7 +22,7 @@ pub type Command =
   | change(Change)
 
 // A change to the player's book.
-pub type Change = define(Line) | forget(Occasion) | clear | starter
+pub type Change = define(Line) | forget(Occasion) | limit(Hum) | forget_limit | clear | starter
 
 pub fn parse(text: Str) -> Command {
   // An error may quote the line, so it mustn't be able to steer the terminal.
@@ -48,6 +48,8 @@ pub fn parse(text: Str) -> Command {
     ["book"] => :book
     ["rivals"] => :rivals
     ["rehearse"] => :rehearse
+    ["limit", ..] => :change(:limit(book.parse_limit(rest)))
+    ["forget", "limit"] => :change(:forget_limit)
     ["forget", ..] => :change(:forget(book.parse_occasion(rest)))
     ["clear"] => :change(:clear)
     ["starter"] => :change(:starter)

@@ -64,8 +64,11 @@ pub fn Game.book(self) -> Book { @books.us }
 // Whether this is a change to the book that would be accepted, even one that leaves it the same.
 pub fn Game.accepts_change(self, typed: Command) -> Bool {
   :change(change) = typed else return false
-  @cage is none
-    and (change is not :forget(occasion) or @books.us.lines.any(line => line.occasion == occasion))
+  @cage is none and match change {
+    :forget(occasion) => @books.us.lines.any(line => line.occasion == occasion)
+    :forget_limit => @books.us.limit is not none
+    :define(_) | :limit(_) | :clear | :starter => true
+  }
 }
 
 fn Game.day(self) -> Str { days[@rides_done % days.size] }
@@ -163,7 +166,7 @@ fn moves_on(current: Ride, typed: Command) -> Bool {
 }
 
 fn listing(title: Str, shown: Book) -> Text {
-  if shown.lines.is_empty() { return "{title} is empty, so no hum promises anything." }
+  if shown == Book() { return "{title} is empty, so no hum promises anything." }
   "{title} (a later line wins over an earlier one):\n{shown.text()}"
 }
 
@@ -198,6 +201,15 @@ fn change_book(edit ours: Book, change: Change) -> Text {
       "Forgotten: {occasion.text()}"
     } else {
       "Your book has no line for {occasion.text()}. Type book to see it."
+    }
+    :limit(hum) => {
+      ours.limit = hum
+      "Written: {book.limit_text(hum)}"
+    }
+    :forget_limit => if ours.limit.take() is some(gone) {
+      "Forgotten: {book.limit_text(gone)}"
+    } else {
+      "Your book has no limit."
     }
     :clear => {
       ours = Book()

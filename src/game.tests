@@ -68,8 +68,10 @@ test "a meaning that's written at the pit bottom is published on the next ride" 
 test "the book can't be changed once the cards are seen" {
   var game = Game(1)
   _ = say(edit game, "ride")
-  expect say(edit game, each("1A = 1 this", "forget 1*", "clear", "starter"))
-    .starts_with("The books were published")
+  expect say(
+    edit game,
+    each("1A = 1 this", "forget 1*", "limit 4D", "forget limit", "clear", "starter"),
+  ).starts_with("The books were published")
   expect game.books.us == stock_books.starter()
 }
 
@@ -356,4 +358,26 @@ test "the guide's example questions can be typed in" {
   examples = guide.meanings.lines().filter(line => line.contains(" ask "))
   expect examples.size == 2
   for line in examples { expect say(edit game, line).starts_with("Written: ") }
+}
+
+test "a new limit replaces the old one, and is listed before the meanings" {
+  var game = Game(8)
+  expect say(edit game, "limit 1A") == "Written: limit 1A"
+  expect say(edit game, "LIMIT 4 bell") == "Written: limit 4B"
+  expect say(edit game, "book").ends_with(":\n  limit 4B\n{stock_books.starter().text()}")
+  expect not say(edit game, "rivals").contains("limit")
+}
+
+test "a limit is listed even if the book has no meanings" {
+  var game = Game(1, Book())
+  _ = say(edit game, "limit 4D")
+  expect say(edit game, "book").ends_with(":\n  limit 4D")
+}
+
+test "forget limit removes the limit, or says that there's none" {
+  var game = Game(1)
+  _ = say(edit game, "limit 4D")
+  expect say(edit game, "Forget LIMIT") == "Forgotten: limit 4D"
+  expect say(edit game, "forget limit") == "Your book has no limit."
+  expect game.book() == stock_books.starter()
 }

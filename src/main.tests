@@ -168,12 +168,17 @@ test "a meaning that was answered outlasts Ctrl-C or a kill" with scenarios {
   })
 }
 
-fn listed(shown: Book) -> List<Text> { shown.lines.map(line => line.text()) }
+fn listed(shown: Book) -> List<Text> {
+  meanings = shown.lines.map(line => line.text())
+  if shown.limit is some(hum) { ["limit {hum.code()}"] + meanings } else { meanings }
+}
 
 fn as_typed(change: Change) -> Text {
   match change {
     :define(line) => line.text()
     :forget(occasion) => "forget {occasion.text()}"
+    :limit(hum) => "limit {hum.title()}"
+    :forget_limit => "forget limit"
     :clear => "clear"
     :starter => "starter"
   }
@@ -200,7 +205,9 @@ test "whatever fails and when, the file is a whole book with each change that wa
     var unstopped = Game(3), possible: List<List<Text>> = [first_book()]
     playing = start_game()
     simulate(
-      () => for line in ["1D = 2+ echoes", "forget 3*", "clear", "starter", "2* = 5+ this"] {
+      () => for line in [
+        "1D = 2+ echoes", "limit 4D", "forget 3*", "clear", "starter", "2* = 5+ this",
+      ] {
         _ = unstopped.respond(command.parse(line))
         possible.push(listed(unstopped.book()))
         answer = ask(playing, line) else break
@@ -328,5 +335,42 @@ test "a question is saved, replaced and forgotten with its line" with scenarios 
     }
 
     expect not answers("ride\nbluff 1A\n", with_file).contains("asks")
+  })
+}
+
+test "a limit that isn't one hum is refused, and nothing is changed or saved" with scenarios {
+  scenarios.run(main, autostart: false, () => {
+    line = each("limit", "limit 4", "limit 4*", "limit 9A", "limit pass", "limit 4D 5A")
+    (refusal, rest) = answers("{line}\nbook\n", with_file).cut('\n')
+    expect refusal.starts_with("A limit is one hum")
+    expect rest == answers("book\n", with_file)
+    expect read_file("my.book") is none
+  })
+}
+
+test "forgetting a limit that isn't there saves nothing" with scenarios {
+  scenarios.run(main, autostart: false, () => {
+    expect answers("forget limit", with_file).starts_with("Your book has no limit.\n")
+    expect read_file("my.book") is none
+  })
+}
+
+test "a limit outlasts a kill, until it's removed" with scenarios {
+  scenarios.run(main, autostart: false, () => {
+    playing = start_game()
+    expect ask(playing, "limit 4D") == "Written: limit 4D\n"
+    playing.signal(:kill)
+    expect next_start() == ["limit 4D"] + first_book()
+
+    line = each("clear", "starter", "forget limit")
+    _ = answers(line, with_file)
+    expect next_start() == if line == "clear" { [] } else { first_book() }
+  })
+}
+
+test "without a file, quit prints a book whose only change is its limit" with scenarios {
+  scenarios.run(main, autostart: false, () => {
+    expect answers("limit 4D\nquit\n")
+      .ends_with("\n  clear\n  limit 4D\n  {first_book().join("\n  ")}\nGood night.\n")
   })
 }
