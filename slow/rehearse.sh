@@ -18,3 +18,9 @@ printf 'clear\nopen 1A = nothing ask 0 echoes; 1 echo\nafter 8C 8D = nothing ask
     $4 == "open" && $2 > 0 && $1 == $2 + $3 { rows++ }
     $4 == "after" && $2 == 0 && $1 == $3 { rows++ }
     END { exit rows != 2 }'
+
+# A limit binds the stand-ins, and the highest one changes nothing.
+report=$(printf 'limit 4D\nrehearse\n' | "$program")
+echo "$report" | grep -q 'Yours  *1,833  *1,580 '
+echo "$report" | grep -q 'behind by 1\.87 points'
+printf 'limit 8D\nrehearse\n' | "$program" | grep -q 'behind by 0\.57 points'

@@ -36,6 +36,7 @@ pub fn choose(view: View, edit rng: random.Rng) -> Call {
   claim view.allows(result)
   claim if result is :hum(hum) { is_true_of(view.message(hum), view.hand) }
 
+  // An answer is no choice, so it's given even if it's above the limit.
   if view.right_step() is some(right) { return :hum(right) }
 
   deals = inference.imagine(view, imagined_deals, edit rng)
@@ -55,10 +56,12 @@ fn best_call(view: View, deals: [Deal], onlookers: [Deal]) -> Call {
   // An answer is no wish to sing that tune.
   partner_wants_top =
     view.auction.top() is some(top) and top.seat == view.auction.turn.partner() and top.step is none
+  limit = view.books.used_by(view.auction.turn.pair).limit
   var best = Call.pass, best_worth = worth_of_passing(view, deals)
   for hum in auction.ladder {
     invariant view.allows(best)  // It starts as a pass, and only an allowed hum replaces it.
 
+    if limit is some(highest) and hum.is_above(highest) { break }
     if not view.allows(:hum(hum)) { continue }
     bits = news(view, hum, onlookers) + news_in_answer(view, hum, deals)
     worth = worth_of_humming(view, hum, outlooks, bits)

@@ -149,3 +149,27 @@ test "the partner outbids your answer to lose fewer points, but not an ordinary 
   make_calls(edit ride, "5C -")
   expect worth_of_passing(ride.view(), deals) == -5.0
 }
+
+test "a limit changes no call, except one that its own pair would have chosen above it" {
+  set_time_limit(120s)
+  (seed, limit) = (each(0..6), hum(each("1A", "3B", "4D")))
+  var rng = random.new(seed), ours = stock_books.starter()
+  _ = ours.define(book.parse_line(echo_line))
+  free = Books { us: ours, rivals: stock_books.rivals() }
+  ours.limit = limit
+  var ride = Ride(Deal.shuffled(edit rng), Books { ..free, us: ours }, Seat.all[seed % 4])
+  while not ride.auction.is_over() {
+    view = ride.view()
+    var free_rng = copy rng
+    unlimited = choose(View { ..view, books: free }, edit free_rng)
+    call = choose(view, edit rng)
+    is_bound = view.auction.turn.pair == :us and view.right_step() is none
+    if is_bound and unlimited is :hum(wanted) and wanted.is_above(limit) {
+      expect call is not :hum(chosen) or not chosen.is_above(limit)
+    } else {
+      expect call == unlimited
+    }
+
+    ride.call(call)
+  }
+}

@@ -381,3 +381,61 @@ test "forget limit removes the limit, or says that there's none" {
   expect say(edit game, "forget limit") == "Your book has no limit."
   expect game.book() == stock_books.starter()
 }
+
+// All that's printed when the player makes these changes, and then passes for the whole first ride.
+fn passing_after(changes: Str, seed: Int) -> Text {
+  var game = Game(seed)
+  for line in changes.lines() { _ = say(edit game, line) }
+  var shown = say(edit game, "ride")
+  while game.cage is not none { shown.add("\n{say(edit game, "pass")}") }
+  shown
+}
+
+// The calls that were printed, written as in "- 2B 3A", where a dash is a pass.
+fn calls_in(shown: Str) -> Text {
+  var calls = List<Text>()
+  for line in shown.cut_text("Daylight.").0.lines() {
+    if not Seat.all.any(seat => line.starts_with("  {seat.title} ")) { continue }
+    calls.push(if line[9..] == "pass" { "-" } else { helpers.hum(line[9..18]).code() })
+  }
+
+  calls.join(" ")
+}
+
+test "Gwen hums up to the limit, or passes, where she would have gone above it" {
+  (seed, unlimited, limited, scorers) = each(
+    (17, "- 2B 3A 4C - - 5A", "- 2B 3A 4C - - 4D - - -", "You and Gwen"),
+    (12, "- 2C 3A 4C - - 5A", "- 2C 3A 4C - - -", "Idris and Mair"),
+  )
+
+  expect calls_in(passing_after("", seed)).starts_with(unlimited)
+  shown = passing_after("limit 4D", seed)
+  expect calls_in(shown) == limited
+  expect shown.contains("{scorers} score 6.")
+}
+
+test "Gwen goes by the latest limit, until it's forgotten" {
+  (changes, calls) = each(
+    ("limit 1A\nLIMIT 4 bell", "- 3C 4B"),
+    ("limit 4A", "- 3C -"),
+    ("limit 4A\nforget limit", "- 3C 4D"),
+  )
+
+  expect calls_in(passing_after(changes, 8)).starts_with(calls)
+}
+
+test "the limit doesn't bind the player, or change the odds" {
+  var limited = riding_with("limit 1A", 1), free = riding_with("", 1)
+  for line in ["hums", "think"] { expect say(edit limited, line) == say(edit free, line) }
+  expect say(edit limited, "5C").starts_with("  You    5 Canary ")
+}
+
+test "the limit doesn't bind the rivals" {
+  expect calls_in(passing_after("limit 1A", 7)).starts_with("- 2A - 5A")
+}
+
+test "Gwen answers a question even if her step is above the limit" {
+  var game = Game(1)
+  for line in ["limit 1A", echo_line, "ride"] { _ = say(edit game, line) }
+  expect calls_in(say(edit game, "1A")).starts_with("1A 2A 2C")
+}

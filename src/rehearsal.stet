@@ -97,7 +97,7 @@ fn play(take ride: Ride, starting_rng: random.Rng) -> (Record, Record) {
 }
 
 fn askings_by(pair: Pair, ride: Ride) -> List<Asking> {
-  published = if pair == :us { ride.books.us } else { ride.books.rivals }
+  published = ride.books.used_by(pair)
   bids = ride.auction.bids
   asking =
     bids.filter(bid => bid.seat.pair == pair and ride.books.message(bid).question() is not none)

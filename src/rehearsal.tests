@@ -62,3 +62,10 @@ test "a book's questions are counted from both sides of each deal, and the rival
     == [Tally { line: book.parse_line(echo_line), answered: 8, lapsed: 0 }]
   expect rehearse(Books { us: silent, rivals: asking }, 4, 1).questions == []
 }
+
+test "a limit binds both stand-ins who use its book, on either side of the deal" {
+  // No hand can hum 1A, so any song that this book led would be above its limit.
+  limited = book.parse("limit 1A\n1A = 5+ echoes")
+  report = rehearse(Books { us: limited, rivals: stock_books.rivals() }, 8, 1)
+  expect report.ours.led == 0 and report.theirs.led == 16
+}

@@ -1,7 +1,7 @@
 // One ride up the shaft: a deal, the humming, and the song at the surface.
 import ./auction { Auction, Bid, Call, Hum, rung }
 import ./book { Book }
-import ./cards { Card, Deal, Seat, Tune }
+import ./cards { Card, Deal, Pair, Seat, Tune }
 import ./meaning { Meaning }
 import ./message { Message, is_true_of }
 import ./promise { Promise }
@@ -15,15 +15,16 @@ const verses_to_drown_out = 4
 
 pub data Books { us: Book, rivals: Book }
 
+pub fn Books.used_by(self, pair: Pair) -> read Book {
+  if pair == :us { @us } else { @rivals }
+}
+
 // What the book of the pair that made a hum says of it.
 fn Books.meaning(self, bid: Bid) -> Meaning {
   claim if bid.seat is :you | :gwen { result == @us.meaning(bid.hum, bid.answering) }
   claim if bid.seat is :idris | :mair { result == @rivals.meaning(bid.hum, bid.answering) }
 
-  match bid.seat.pair {
-    :us => @us.meaning(bid.hum, bid.answering)
-    :rivals => @rivals.meaning(bid.hum, bid.answering)
-  }
+  @used_by(bid.seat.pair).meaning(bid.hum, bid.answering)
 }
 
 pub fn Books.message(self, bid: Bid) -> Message {
