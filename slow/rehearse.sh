@@ -24,3 +24,7 @@ report=$(printf 'limit 4D\nrehearse\n' | "$program")
 echo "$report" | grep -q 'Yours  *1,833  *1,580 '
 echo "$report" | grep -q 'behind by 1\.87 points'
 printf 'limit 8D\nrehearse\n' | "$program" | grep -q 'behind by 0\.57 points'
+
+# A high question no longer costs four points a ride, since the asker allows for its answer.
+printf '4* = 4+ this/echoes ask 0 echoes; 1 echo\nrehearse\n' \
+  | "$program" | grep -q 'behind by [01]\.[0-9]* points'

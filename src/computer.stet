@@ -63,8 +63,9 @@ fn best_call(view: View, deals: [Deal], onlookers: [Deal]) -> Call {
 
     if limit is some(highest) and hum.is_above(highest) { break }
     if not view.allows(:hum(hum)) { continue }
-    bits = news(view, hum, onlookers) + news_in_answer(view, hum, deals)
-    worth = worth_of_humming(view, hum, outlooks, bits)
+    answers = imagined_answers(view, hum, deals)
+    bits = news(view, hum, onlookers) + news_in_answer(answers)
+    worth = worth_of_humming(view.bid(hum), answers, outlooks, bits)
 
     // The partner may know more than its hum could say. Without this, two partners would keep
     // rescuing each other into ever worse songs.
@@ -87,11 +88,29 @@ fn worth_of_passing(view: View, deals: [Deal]) -> F64 {
   })
 }
 
-// Each outlook has the verses that the pair would make in each tune, in one imagined deal.
-fn worth_of_humming(view: View, hum: Hum, outlooks: [List<Size>], bits: F64) -> F64 {
-  bid = view.bid(hum)
-  if_it_stands = mean(outlooks, outlook => gain(bid, outlook))
-  with_hindsight = mean(outlooks, outlook => best_gain_from(bid, outlook))
+// The step that the partner would hum in each deal, supposing that the rival passes. There are none
+// unless the hum asks, and has room for its steps.
+fn imagined_answers(view: View, hum: Hum, deals: [Deal]) -> List<Hum>? {
+  question = try view.message(hum).question()
+  if not ride.has_room(question, hum) { return none }
+  deals.map(deal => {
+    number = question.right_step(deal.hand(view.auction.turn.partner()), hum.tune)
+    hum.raised_by(number) else panic("there's room for every step")
+  })
+}
+
+// Each outlook has the verses that the pair would make in each tune, in one imagined deal. If the
+// bid would be answered, the pair's claim in that deal is the answer.
+fn worth_of_humming(take bid: Bid, answers: List<Hum>?, outlooks: [List<Size>], bits: F64) -> F64 {
+  var gains = 0, best_gains = 0
+  for at, outlook in outlooks {
+    if answers is some(steps) { bid.hum = steps[at] }
+    gains += gain(bid, outlook)
+    best_gains += best_gain_from(bid, outlook)
+  }
+
+  if_it_stands = F64(gains) / F64(outlooks.size)
+  with_hindsight = F64(best_gains) / F64(outlooks.size)
   trust = most_trust * bits / (bits + bits_for_half_trust)
   if_it_stands + trust * (with_hindsight - if_it_stands)
 }
@@ -119,14 +138,12 @@ fn news(view: View, hum: Hum, onlookers: [Deal]) -> F64 {
   (F64(onlookers.size + 1) / F64(keeping + 1)).log2()
 }
 
-// How many bits the partner's answer to this hum is expected to add to what the asker knows.
-fn news_in_answer(view: View, hum: Hum, deals: [Deal]) -> F64 {
-  question = view.message(hum).question() else return 0.0
-  if not ride.has_room(question, hum) { return 0.0 }
-  steps = deals.map(deal => question.right_step(deal.hand(view.auction.turn.partner()), hum.tune))
+// How many bits the partner's answer is expected to add to what the asker knows.
+fn news_in_answer(answers: List<Hum>?) -> F64 {
+  steps = answers else return 0.0
   var bits = 0.0
-  for number in 1..=question.step_count() {
-    chance = F64(steps.count(step => step == number)) / F64(steps.size)
+  for hum in auction.ladder {
+    chance = F64(steps.count(step => step == hum)) / F64(steps.size)
     if chance > 0.0 { bits -= chance * chance.log2() }
   }
 

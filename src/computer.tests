@@ -99,8 +99,39 @@ test "an answer is news as far as the asker can't foresee it, if there's room fo
   )
 
   ride = sorted_ride("{code} = nothing ask {answers}")
-  with_mairs_hand = Deal { cards: cards.deck[..26] + cards.deck[39..] + cards.deck[26..39] }
-  expect news_in_answer(ride.view(), hum(code), [ride.deal, with_mairs_hand]) == bits
+  expect news_in_answer(imagined_answers(ride.view(), hum(code), two_deals())) == bits
+}
+
+// The unshuffled deal, and the same with Gwen's hand and Mair's exchanged.
+fn two_deals() -> List<Deal> {
+  [
+    Deal { cards: cards.deck },
+    Deal { cards: cards.deck[..26] + cards.deck[39..] + cards.deck[26..39] },
+  ]
+}
+
+test "the answers that an asker imagines are those that it would get if the rival passed" {
+  asking = each(auction.ladder)
+  meant = each("nothing", "nothing ask 0 echoes", "nothing ask 5+ this; 1 echo; 3 next")
+  ride = sorted_ride("{asking.code()} = {meant}")
+  imagined = imagined_answers(ride.view(), asking, two_deals())
+  for at, deal in two_deals() {
+    var played = Ride(deal, ride.books, :you)
+    make_calls(edit played, "{asking.code()} -")
+    expect imagined.map(steps => steps[at]) == played.view().right_step()
+  }
+}
+
+test "a hum that asks is weighed by each deal's step, for the song that stands and a better one" {
+  bid = sorted_ride("").view().bid(hum("4D"))
+  answers: List<Hum> = [hum("5A"), hum("5C")]
+
+  // 5A is made, and 6B would be better. 5C is two short, and has passed the 4D and 5B that are
+  // made.
+  outlooks: List<List<Size>> = [[5, 6, 3, 4], [3, 5, 3, 4]]
+  expect worth_of_humming(bid, none, outlooks, 0.0) == 6.0
+  expect worth_of_humming(bid, answers, outlooks, 0.0) == (15.0 - 30.0) / 2.0
+  expect worth_of_humming(bid, answers, outlooks, 1.0) == -7.5 + 0.4 * 7.5
 }
 
 test "a computer asks with a hum that promises nothing, which it wouldn't make otherwise" {

@@ -439,3 +439,8 @@ test "Gwen answers a question even if her step is above the limit" {
   for line in ["limit 1A", echo_line, "ride"] { _ = say(edit game, line) }
   expect calls_in(say(edit game, "1A")).starts_with("1A 2A 2C")
 }
+
+test "Gwen doesn't ask as if she could stop there" {
+  shown = passing_after("4D = nothing ask 0 echoes; 1 echo; 2 echoes", 7)
+  expect calls_in(shown).starts_with("- 2A -")
+}
