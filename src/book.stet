@@ -124,6 +124,7 @@ pub fn Book.define(edit self, line: Line) -> List<Line> {
   claim result == (old @lines).filter(earlier => line.occasion.includes(earlier.occasion))
   claim @lines
     == (old @lines).filter(earlier => not line.occasion.includes(earlier.occasion)) + [line]
+  claim @limit == old @limit
 
   var kept = List<Line>(), replaced = List<Line>()
   for earlier in @lines {
@@ -142,6 +143,7 @@ pub fn Book.define(edit self, line: Line) -> List<Line> {
 pub fn Book.forget(edit self, occasion: Occasion) -> Bool {
   claim result == (old @lines).any(line => line.occasion == occasion)
   claim @lines == (old @lines).filter(line => line.occasion != occasion)
+  claim @limit == old @limit
 
   at = @lines.find_where(line => line.occasion == occasion) else return false
   _ = @lines.remove(at)

@@ -1,6 +1,6 @@
 // How a computer player decides what to hum.
 import random
-import ./auction { Bid, Call, Hum }
+import ./auction { Bid, Call, Hum, rung }
 import ./cards { Deal, Tune }
 import ./inference
 import ./message { is_true_of }
@@ -23,6 +23,15 @@ pub fn take_turn(edit ride: Ride, edit rng: random.Rng) -> Call {
   claim is_after(ride.auction, (old ride).view(), result)
   claim if (old ride).view().right_step() is some(right) { result == :hum(right) }
 
+  // Only an answer can be above the limit in the caller's own book.
+  spec own = if old ride.auction.turn is :you | :gwen {
+    old ride.books.us
+  } else {
+    old ride.books.rivals
+  }
+
+  claim is_within(result, own.limit) or (old ride).view().turn() is :asked(_)
+
   // How many numbers a choice uses depends on the hand. If it drew them from the generator that all
   // the seats share, that hand would sway the others' later calls.
   var own_rng = random.new(rng.next())
@@ -31,10 +40,15 @@ pub fn take_turn(edit ride: Ride, edit rng: random.Rng) -> Call {
   call
 }
 
+spec fn is_within(call: Call, limit: Hum?) -> Bool {
+  call is not :hum(hum) or limit is not some(highest) or rung(hum) <= rung(highest)
+}
+
 pub fn choose(view: View, edit rng: random.Rng) -> Call {
   require not view.auction.is_over()
   claim view.allows(result)
   claim if result is :hum(hum) { is_true_of(view.message(hum), view.hand) }
+  claim is_within(result, own_limit(view)) or view.turn() is :asked(_)
 
   // An answer is no choice, so it's given even if it's above the limit.
   if view.right_step() is some(right) { return :hum(right) }
@@ -47,7 +61,7 @@ pub fn choose(view: View, edit rng: random.Rng) -> Call {
 // The call that's worth most in these imagined deals, on a turn with no question to answer.
 fn best_call(view: View, deals: [Deal], onlookers: [Deal]) -> Call {
   proved require view.allows(:pass)
-  claim view.allows(result)
+  claim view.allows(result) and is_within(result, own_limit(view))
 
   outlooks = deals.map(deal => Tune.all.map(tune => {
     verses.most_verses(deal.pooled(view.auction.turn), tune)
@@ -56,10 +70,11 @@ fn best_call(view: View, deals: [Deal], onlookers: [Deal]) -> Call {
   // An answer is no wish to sing that tune.
   partner_wants_top =
     view.auction.top() is some(top) and top.seat == view.auction.turn.partner() and top.step is none
-  limit = view.books.used_by(view.auction.turn.pair).limit
+  limit = own_limit(view)
   var best = Call.pass, best_worth = worth_of_passing(view, deals)
   for hum in auction.ladder {
     invariant view.allows(best)  // It starts as a pass, and only an allowed hum replaces it.
+    invariant is_within(best, limit)
 
     if limit is some(highest) and hum.is_above(highest) { break }
     if not view.allows(:hum(hum)) { continue }
@@ -78,6 +93,9 @@ fn best_call(view: View, deals: [Deal], onlookers: [Deal]) -> Call {
 
   best
 }
+
+// A limit goes with its book, which a rehearsal gives to each pair of seats in turn.
+fn own_limit(view: View) -> Hum? { view.books.used_by(view.auction.turn.pair).limit }
 
 // The points to expect if the top hum stands.
 fn worth_of_passing(view: View, deals: [Deal]) -> F64 {

@@ -139,6 +139,17 @@ pub fn Game.respond(edit self, typed: Command) -> Text {
     @books.us.lines == (old @books).us.lines.filter(line => line.occasion != occasion)
   }
 
+  // A limit stays until it's replaced or removed, and neither of those touches a meaning.
+  claim if old @cage is none and typed is :change(change) {
+    match change {
+      :limit(hum) => @books.us.limit == hum and @books.us.lines == old @books.us.lines
+      :forget_limit => @books.us.limit is none and @books.us.lines == old @books.us.lines
+      :define(_) | :forget(_) => @books.us.limit == old @books.us.limit
+      :clear => @books.us.limit is none
+      :starter => @books.us == stock_books.starter()
+    }
+  }
+
   // Only settling a ride changes the score or the day, and no ride is counted twice or dropped.
   claim @rides_done == old @rides_done + Game.settle.calls.size and Game.settle.calls.size <= 1
   claim Game.settle called

@@ -165,6 +165,16 @@ pub fn View.allows(self, call: Call) -> Bool {
   @auction.refusal(call) is none and (call is not :hum(hum) or @is_honest(hum))
 }
 
+// Whatever limits the books have, the same calls are allowed, and each hum says the same.
+pub proof fn limits_bar_no_call(one: View, other: View, call: Call, bid: Bid) {
+  require one.hand == other.hand, one.auction == other.auction
+  require one.books.us.lines == other.books.us.lines
+  require one.books.rivals.lines == other.books.rivals.lines
+
+  claim one.allows(call) == other.allows(call)
+  claim one.books.message(bid) == other.books.message(bid)
+}
+
 // Makes a call for the player, whatever their hand holds.
 pub fn Ride.bluff(edit self, call: Call) {
   require @auction.turn == :you

@@ -23,6 +23,10 @@ const rivals_lines = """
 pub fn starter() -> Book { read_stock(starter_lines) }
 pub fn rivals() -> Book { read_stock(rivals_lines) }
 
+// This is why going back to the first book removes a limit, and why none binds the rivals.
+const neither_has_a_limit = starter().limit is none and rivals().limit is none
+claim neither_has_a_limit
+
 fn read_stock(lines: Str) -> Book {
   book.parse(lines) catch _ { panic("a stock book is readable") }
 }
