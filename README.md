@@ -38,13 +38,20 @@ The hum promises what's before `ask`. Each answer is a promise about the partner
 - **A step promises its answer and denies the earlier ones.** That takes the place of what the book says of that hum, so a step never asks. Otherwise it's like any hum: it can stand and be sung, and it counts for `reply`, `raise` and `after`.
 - **A question lapses** if the rival in between hums four verses or more, or if there's no room up to 8D for every step, including the unwritten one. The game says so, and the partner has an ordinary turn.
 - **When Gwen asks,** the prompt gives your right step, and any other call takes a `bluff`. Another step is believed as that step's answer, a hum beyond the steps means what the book says, and `bluff pass` is just a pass. A bluffed hum that asks still asks.
-- **Gwen counts an answer as news,** so she may ask with a hum that promises nothing. She doesn't take your answer as a wish to sing that tune, and may outbid it to lose fewer points.
+- **Gwen counts an answer as news,** so she may ask with a hum that promises nothing. She weighs that hum by the steps that you might answer with, supposing that the rival passes. She doesn't take your answer as a wish to sing that tune, and may outbid it to lose fewer points.
 - **`rehearse`** has a row for each line that asks, with the times that it was asked, was answered and lapsed.
+
+## Reining Gwen in
+Between rides, type `limit 4D`, and Gwen chooses no hum above 4D, though she may hum 4D itself. She weighs the calls that are left as usual.
+- **She still answers your questions,** even if her step is above the limit.
+- It doesn't bind you or the rivals, and nobody infers anything from it. In a rehearsal, it binds both stand-ins who use your book.
+- A new limit replaces the old one. `forget limit` removes it, and so do `clear` and `starter`.
+- It's part of your book. `book` lists it first, and it's saved and printed with the meanings.
 
 ## Keeping your book
 Start with `tmp/main --book my.book`, and each change to your book is saved there before it's answered, so Ctrl-C loses nothing. Scores and rides aren't saved.
 - Until the file exists, you have the first book. The file is made at your first change.
-- It has a meaning on each line, and you can edit it between games. The lines are taken as if typed in order into an empty book, so an empty file is an empty book. Blank lines are skipped, and so is a `clear` before the first meaning.
+- It has a meaning or a limit on each line, and you can edit it between games. A limit may be on any line, and the last one wins. The lines are taken as if typed in order into an empty book, so an empty file is an empty book. Blank lines are skipped, and so is a `clear` before the first meaning.
 - If it can't be read, or has any other line, the game says why, leaves it alone and exits with 1.
 - If a save fails, the game says so and goes on, and the next change tries again. `quit` says where the book is kept, or prints it if the last save failed.
 - If two games share a file, the last to save wins.
@@ -56,6 +63,7 @@ Proved, for every deal and every book:
 - **Promises.** No computer player's hum contradicts its hand under its pair's book, or for a step, under what it promises and denies. The computer only chooses calls that are allowed. Nor does yours, unless you bluff. Each hum on offer to you would be accepted.
 - **Questions.** A question lapses just as described above. If it doesn't, a computer player answers with the step for the first answer that its hand keeps, and so do you unless you bluff. That step is true of the hand, and no other is. Each step promises its own answer and denies the earlier ones, by the asking hum's tune, and never asks. No hum is a step except on the partner's next turn.
 - **Books.** A ride is played under the two books that the game holds. Yours changes only when you ask, and never during a ride, and the rivals' never changes. Unless it's a step, a hum promises and asks what the last line that covers it says, with `open`, `reply`, `raise` and `after` as the game explains them. A new line takes effect wherever it applies and changes no other meaning. It takes out just the lines that it wholly covers, and `forget` takes out just the line for that occasion.
+- **The limit.** A computer player hums nothing above the limit in its own pair's book, except to answer a question. The rivals' book has no limit. No limit changes which calls are accepted, from anyone, or what a hum says. Yours stays until you replace or remove it, and `limit` and `forget limit` change no meaning.
 - **Your book's file.** When a game with a file works out its answer to a command that changed your book, it has either saved that book or noted that the save failed. Only a command to change the book writes the file. No file is written unless it was read without a bad line at the start, or found missing.
 - **Dealing.** Only `ride` deals the cards. A blank line changes nothing, and is answered with the prompt.
 - **The humming.** Every hum is higher than the one before, in the order 1A to 8D, and none is made twice. The turn goes round, and so does the opener. The humming ends after three passes, or four if nobody has hummed, and can't go on for ever. No computer calls in your place, and a refused call changes nothing.
@@ -67,9 +75,10 @@ The proofs stop at the values that the game works out. They don't cover reading 
 
 Only tested:
 - What's printed, including the hands and the rows of verses at the surface, the standings, questions, answers and lapses, and the books that `book` and `rivals` list. A referee (src/referee.tests) plays whole weeks, and checks the printed lines against its own copy of the rules.
-- Reading commands, hums, meanings and a book's file, including the rules for slashes and for writing questions, and that a saved or printed book reads back the same, with its questions.
+- Reading commands, hums, meanings, limits and a book's file, including the rules for slashes and for writing questions, and that a saved or printed book reads back the same, with its questions and its limit.
+- That a limit sways none of the rivals' choices, nor any of Gwen's that would have been within it, and that a rehearsal's stand-ins get it with your book.
 - That `--book` puts the file to use, that a failed save is reported, and that the file holds a whole book with each saved change after a kill, a power cut or a disk fault.
 - That the deck has four of each card, that each ride gets a different deal, and that every hum that fits your hand is offered.
-- The computers' judgment and the odds from `think`, which come from a sample of imagined deals, and the figures of a rehearsal. The sample is compared with real deals, for promises and answers drawn at random. slow/rehearse.sh checks two full rehearsals, and is run by hand.
+- The computers' judgment and the odds from `think`, which come from a sample of imagined deals, and the figures of a rehearsal. The sample is compared with real deals, for promises and answers drawn at random. slow/rehearse.sh checks five full rehearsals, and is run by hand.
 
 Checked as the game runs: indexes and sums that the compiler hasn't proved safe, and that an imagined deal has 52 cards. A failure there stops the program.

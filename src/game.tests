@@ -444,3 +444,5 @@ test "Gwen doesn't ask as if she could stop there" {
   shown = passing_after("4D = nothing ask 0 echoes; 1 echo; 2 echoes", 7)
   expect calls_in(shown).starts_with("- 2A -")
 }
+
+expect guide.help.contains("limit 4D") and guide.help.contains("forget limit")

@@ -84,9 +84,12 @@ pub const help = """
     ride           deal, and start up
     2B = 4+ Bell   write a meaning          forget 2B  take that line out
     clear          empty your book          starter    go back to the first book
+    limit 4D       Gwen chooses no hum above 4D, though she still answers questions.
+                   It's part of your book, and doesn't bind you or the rivals.
+    forget limit   remove the limit, as clear and starter also do
     rehearse       try your book against the rivals', which takes some seconds
   At any time
-    book           your meanings            rivals     Idris and Mair's
+    book           your limit and meanings  rivals     Idris and Mair's
     meanings       how to write them        rules, help, quit
   Start the game with --book FILE, and each change to your book is saved there.
   """
