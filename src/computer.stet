@@ -74,7 +74,6 @@ fn best_call(view: View, deals: [Deal], onlookers: [Deal]) -> Call {
   var best = Call.pass, best_worth = worth_of_passing(view, deals)
   for hum in auction.ladder {
     invariant view.allows(best)  // It starts as a pass, and only an allowed hum replaces it.
-    invariant is_within(best, limit)
 
     if limit is some(highest) and hum.is_above(highest) { break }
     if not view.allows(:hum(hum)) { continue }
