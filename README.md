@@ -60,18 +60,18 @@ Without `--book`, no file is touched. `quit` then prints your book if you change
 
 ## What's proved, and what's tested
 Proved, for every deal and every book:
-- **Promises.** No computer player's hum contradicts its hand under its pair's book, or for a step, under what it promises and denies. The computer only chooses calls that are allowed. Nor does yours, unless you bluff. Each hum on offer to you would be accepted.
+- **Promises.** A computer player's hum is always true of its hand, and so is yours unless you bluff. A hum is judged by its pair's book, or if it's a step, by what it promises and denies. A computer only chooses calls that are allowed, and each hum on offer to you would be accepted.
 - **Questions.** A question lapses just as described above. If it doesn't, a computer player answers with the step for the first answer that its hand keeps, and so do you unless you bluff. That step is true of the hand, and no other is. Each step promises its own answer and denies the earlier ones, by the asking hum's tune, and never asks. No hum is a step except on the partner's next turn.
 - **Books.** A ride is played under the two books that the game holds. Yours changes only when you ask, and never during a ride, and the rivals' never changes. Unless it's a step, a hum promises and asks what the last line that covers it says, with `open`, `reply`, `raise` and `after` as the game explains them. A new line takes effect wherever it applies and changes no other meaning. It takes out just the lines that it wholly covers, and `forget` takes out just the line for that occasion.
-- **The limit.** A computer player hums nothing above the limit in its own pair's book, except to answer a question. The rivals' book has no limit. No limit changes which calls are accepted, from anyone, or what a hum says. Yours stays until you replace or remove it, and `limit` and `forget limit` change no meaning.
-- **Your book's file.** When a game with a file works out its answer to a command that changed your book, it has either saved that book or noted that the save failed. Only a command to change the book writes the file. No file is written unless it was read without a bad line at the start, or found missing.
-- **Dealing.** Only `ride` deals the cards. A blank line changes nothing, and is answered with the prompt.
+- **The limit.** Gwen hums nothing above your limit, except to answer a question. She may still ask one that you have to answer above it. The rivals' book has no limit. No limit changes which calls are accepted, from anyone, or what a hum says. Yours stays until you replace or remove it, and `limit` and `forget limit` change no meaning.
+- **Your book's file.** With a file in use, the game tries to save each change to your book before it replies. Only a command to change the book writes the file, and only if the file was read and accepted at the start, or found missing. Spotting a bad line, starting with the book that was read, and writing every line of it back are only tested.
+- **Dealing.** Only `ride` deals the cards. A blank line changes nothing, and repeats the prompt.
 - **The humming.** Every hum is higher than the one before, in the order 1A to 8D, and none is made twice. The turn goes round, and so does the opener. The humming ends after three passes, or four if nobody has hummed, and can't go on for ever. No computer calls in your place, and a refused call changes nothing.
 - **The song.** It's made of proper verses, borrowing only from the next tune, from cards that the top bidders hold. No other arrangement of those cards makes more verses. A deal shares out the whole deck, and doesn't change during the ride.
 - **Points.** The top bidders get the points exactly when they make at least the verses that they claimed, in the amounts above. Each ride is added once, to the total of the pair that scored. After six, the week goes to the pair with more points, and the totals start again.
-- **Hidden cards.** Given the same random numbers, a computer's call is the same whatever the other three hold, and no hand affects the numbers that are left for later turns. The hand that you're shown at the start of a ride is yours. While it's your turn, no answer depends on the other hands, even that of `think`, until you make a call that's accepted.
+- **Hidden cards.** Given the same random numbers, a computer's call is the same whatever the other three hold, and no hand affects the numbers that are left for later turns. The hand that you're shown at the start of a ride is yours. While the game waits for your call, nothing that it tells you depends on the other hands, not even the odds from `think`. That leaves out the lines that report the calls, which are only tested.
 
-The proofs stop at the values that the game works out. They don't cover reading what you type, or turning those values into lines. Nor do they say that a command is answered at all, without a crash, or that a computer ever does anything but pass or answer.
+The proofs cover what the game works out, and not how it reads what you type or words what it prints. They don't rule out a crash, or a computer that passes whenever it has no question to answer.
 
 Only tested:
 - What's printed, including the hands and the rows of verses at the surface, the standings, questions, answers and lapses, and the books that `book` and `rivals` list. A referee (src/referee.tests) plays whole weeks, and checks the printed lines against its own copy of the rules.
