@@ -1,7 +1,7 @@
 // These tests run the real main on a simulated machine.
 import server/scenarios {
   CommandResult, HostProcess, becomes_true, check_concurrent, main_host, power_loss, read_file,
-  read_file_bytes, run_command, set_disk_fault, start_command, write_file,
+  read_file_bytes, remove_file, run_command, set_disk_fault, start_command, write_file,
 }
 import ./command { Change }
 
@@ -276,14 +276,61 @@ test "even the first book is printed if it wasn't saved, until another change is
   })
 }
 
-test "of two games that share a file, the last to save wins" with scenarios {
+const kept_farewell = "Your book is kept in my.book.\nGood night.\n"
+
+fn as_file(entries: [Text]) -> Text { entries.map(entry => "{entry}\n").join("") }
+fn to_paste(entries: [Text]) -> Text { "  clear\n" + entries.map(entry => "  {entry}\n").join("") }
+
+fn printed_farewell(entries: [Text]) -> Text {
+  "To use your book again, paste these lines in next time:\n{to_paste(entries)}Good night.\n"
+}
+
+fn says_file_changed(answer: Text?) -> Bool {
+  last = answer?.lines().last() else return false
+  last.starts_with("Your book wasn't saved") and last.contains("the file has changed")
+}
+
+test "of two games that share a file, the second leaves the first's save alone" with scenarios {
   scenarios.run(main, autostart: false, () => {
     first = start_game()
     second = start_game()
-    _ = ask(first, "1A = 1 echo")
-    _ = ask(second, "1D = 2+ echoes")
-    _ = ask(first, "quit")
-    expect next_start() == first_book() + ["1D = 2+ echoes"]
+    _ = ask(first, "1D = 2+ echoes")
+    for line in ["limit 4D", "2D = 3+ echoes"] {
+      answer = ask(second, line)
+      expect answer?.cut('\n').0 == "Written: {line}" and says_file_changed(answer)
+    }
+
+    expect ask(first, "quit") == kept_farewell
+    expect ask(second, "quit") == printed_farewell(["limit 4D"] + first_book() + ["2D = 3+ echoes"])
+    expect read_file("my.book") == as_file(first_book() + ["1D = 2+ echoes"])
+  })
+}
+
+test "an edit by hand is left alone, and a deleted file is made again" with scenarios {
+  scenarios.run(main, autostart: false, () => {
+    playing = start_game()
+    _ = ask(playing, "1D = 2+ echoes")
+    edited = as_file(first_book() + ["1D = 2+ echoes", "2A = 0 echoes"])
+    write_file("my.book", edited)
+    expect says_file_changed(ask(playing, "limit 4D"))
+    expect read_file("my.book") == edited
+
+    remove_file("my.book")
+    entries = ["limit 5D"] + first_book() + ["1D = 2+ echoes"]
+    expect ask(playing, "limit 5D") == "Written: limit 5D\n"
+    expect read_file("my.book") == as_file(entries)
+
+    is_deleted = each(false, true)
+    if is_deleted { remove_file("my.book") }
+    expect ask(playing, "quit")
+      == if is_deleted { printed_farewell(entries) } else { kept_farewell }
+  })
+}
+
+test "with no file and no change, quit says only good night" with scenarios {
+  scenarios.run(main, autostart: false, () => {
+    expect answers("quit\n", with_file) == "Good night.\n"
+    expect read_file("my.book") is none
   })
 }
 
