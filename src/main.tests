@@ -334,6 +334,82 @@ test "with no file and no change, quit says only good night" with scenarios {
   })
 }
 
+// What can happen to a file that two games share. With few changes and edits, they often coincide.
+type Sharer = Int where 0 <= it <= 1
+type Sharing = change(Sharer, Typed) | start_again(Sharer) | edit_by_hand(Edit) | delete
+
+table Typed | line: Str {
+  meaning   | "1D = 2+ echoes"
+  limit     | "limit 4D"
+  clear     | "clear"
+  starter   | "starter"
+}
+
+table Edit  | contents: Str {
+  empty     | ""
+  meaning   | "1D = 2+ echoes\n"
+  same_size | "1D = 3+ echoes\n"
+  respelled | "1d = 2+ ECHOES\n\n"
+}
+
+// A running game, what its book should be, and the file as it last read or saved it.
+type Sitting { playing: HostProcess, model: Game, seen: Text?, is_unsaved: Bool = false }
+
+fn Sitting.new() -> Sitting {
+  seen = read_file("my.book")
+  ours = if seen is some(text) { book.parse(text.trim()) } else { stock_books.starter() }
+  Sitting { playing: start_game(), model: Game(3, ours), seen }
+}
+
+fn Sitting.check_change(edit self, line: Str) {
+  before = read_file("my.book")
+  usual = "{@model.respond(command.parse(line))}\n"
+  answer = ask(@playing, line) else panic("it answers")
+  @is_unsaved = before is not none and before != @seen
+  if @is_unsaved {
+    expect read_file("my.book") == before
+    expect answer.starts_with(usual) and says_file_changed(answer)
+  } else {
+    @seen = as_file(listed(@model.book()))
+    expect read_file("my.book") == @seen and answer == usual
+  }
+}
+
+fn Sitting.check_quit(self) {
+  before = read_file("my.book")
+  expect ask(@playing, "quit")
+    == if @seen is none and not @is_unsaved {
+      "Good night.\n"
+    } else if @is_unsaved or before != @seen {
+      printed_farewell(listed(@model.book()))
+    } else {
+      kept_farewell
+    }
+
+  expect read_file("my.book") == before
+}
+
+test "whoever changes the file and when, no game overwrites that, or calls a lost book kept" (
+  events: List<Sharing>,
+) with scenarios {
+  scenarios.run(main, autostart: false, () => {
+    var sittings = [Sitting(), Sitting()]
+    for event in events {
+      match event {
+        :change(who, typed) => sittings[who].check_change(typed.line)
+        :start_again(who) => {
+          sittings[who].check_quit()
+          sittings[who] = Sitting()
+        }
+        :edit_by_hand(edited) => write_file("my.book", edited.contents)
+        :delete => remove_file("my.book")
+      }
+    }
+
+    for sitting in sittings { sitting.check_quit() }
+  })
+}
+
 test "two games that save at the same time leave one's whole book" with scenarios {
   scenarios.run(main, autostart: false, () => {
     arguments = "--seed 3 {with_file}"
