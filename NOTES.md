@@ -16,12 +16,15 @@
 10. A computer player answers every question that hasn't lapsed, with the one step that's right for its hand.
 11. Gwen never chooses a hum above my limit, and nor does a stand-in who uses my book in a rehearsal. The step that rule 10 calls for is no choice.
 12. The limit never stops me or the rivals from making a call, and nobody infers anything from it.
+13. A save never overwrites a change that was made elsewhere before the save began.
 
 ## Other rules
 - The book can be changed or rehearsed only at the pit bottom, before the cards are seen.
 - Only `ride` starts a ride. A blank line repeats the prompt.
 - A change that leaves the book the same, such as `starter` on the first book, is still saved. A refused one isn't, and that includes a `forget` that finds no line or no limit.
-- A save rewrites the whole file in the game's own spelling, without its blank lines. The file is read only at the start, so a save also overwrites any edit made to it during the game.
+- A save rewrites the whole file in the game's own spelling, without its blank lines.
+- The file has changed if its bytes have, whatever its date and even if it gives the same book. What one of this game's failed saves may have left there is no change made elsewhere.
+- `quit` prints the book if the file can no longer be read. A pipe or a device can give a book, but can't keep one.
 - The game makes no folder for the file.
 - A book's file may not hold the sentences that `quit` prints around a book, or `forget limit`.
 - In a book's file, a `clear` before the first meaning is skipped, so a limit above it is kept.

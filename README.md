@@ -53,8 +53,9 @@ Start with `tmp/main --book my.book`, and each change to your book is saved ther
 - Until the file exists, you have the first book. The file is made at your first change.
 - It has a meaning or a limit on each line, and you can edit it between games. A limit may be on any line, and the last one wins. The lines are taken as if typed in order into an empty book, so an empty file is an empty book. Blank lines are skipped, and so is a `clear` before the first meaning.
 - If it can't be read, or has any other line, the game says why, leaves it alone and exits with 1.
-- If a save fails, the game says so and goes on, and the next change tries again. `quit` says where the book is kept, or prints it if the last save failed.
-- If two games share a file, the last to save wins.
+- If a save fails, the game says so and goes on with your change, and the next change tries again.
+- If another game or an editor has made or changed the file since this game last read or saved it, the save fails and the file is left alone. A deleted file is made again at the next change. Two writes at the same instant may still race, and one of them may then be lost.
+- `quit` says where the book is kept. It prints the book instead if the last save failed, or if the file has since been changed or deleted. With no file at the start and no change, it says only good night.
 
 Without `--book`, no file is touched. `quit` then prints your book if you changed it (Ctrl-C doesn't), in lines that you can paste back in or put in a file.
 
@@ -64,7 +65,7 @@ Proved, for every deal and every book:
 - **Questions.** A question lapses just as described above. If it doesn't, a computer player answers with the step for the first answer that its hand keeps, and so do you unless you bluff. That step is true of the hand, and no other is. Each step promises its own answer and denies the earlier ones, by the asking hum's tune, and never asks. No hum is a step except on the partner's next turn.
 - **Books.** A ride is played under the two books that the game holds. Yours changes only when you ask, and never during a ride, and the rivals' never changes. Unless it's a step, a hum promises and asks what the last line that covers it says, with `open`, `reply`, `raise` and `after` as the game explains them. A new line takes effect wherever it applies and changes no other meaning. It takes out just the lines that it wholly covers, and `forget` takes out just the line for that occasion.
 - **The limit.** Gwen hums nothing above your limit, except to answer a question. She may still ask one that you have to answer above it. The rivals' book has no limit. No limit changes which calls are accepted, from anyone, or what a hum says. Yours stays until you replace or remove it, and `limit` and `forget limit` change no meaning.
-- **Your book's file.** With a file in use, the game tries to save each change to your book before it replies. Only a command to change the book writes the file, and only if the file was read and accepted at the start, or found missing. Spotting a bad line, starting with the book that was read, and writing every line of it back are only tested.
+- **Your book's file.** With a file in use, the game tries to save each change to your book before it replies. Only a command to change the book writes the file, and only if the file was read and accepted at the start, or found missing. A save replaces the file only if it has just found it missing, or holding what this game remembers reading or writing. Spotting a bad line, starting with the book and the bytes that were read, and writing every line of it back are only tested.
 - **Dealing.** Only `ride` deals the cards. A blank line changes nothing, and repeats the prompt.
 - **The humming.** Every hum is higher than the one before, in the order 1A to 8D, and none is made twice. The turn goes round, and so does the opener. The humming ends after three passes, or four if nobody has hummed, and can't go on for ever. No computer calls in your place, and a refused call changes nothing.
 - **The song.** It's made of proper verses, borrowing only from the next tune, from cards that the top bidders hold. No other arrangement of those cards makes more verses. A deal shares out the whole deck, and doesn't change during the ride.
@@ -78,6 +79,7 @@ Only tested:
 - Reading commands, hums, meanings, limits and a book's file, including the rules for slashes and for writing questions, and that a saved or printed book reads back the same, with its questions and its limit.
 - That a limit sways none of the rivals' choices, nor any of Gwen's that would have been within it, and that a rehearsal's stand-ins get it with your book.
 - That `--book` puts the file to use, that a failed save is reported, and that the file holds a whole book with each saved change after a kill, a power cut or a disk fault.
+- What each save and `quit` do and say, under any mix of two games, edits by hand and deletions.
 - That the deck has four of each card, that each ride gets a different deal, and that every hum that fits your hand is offered.
 - The computers' judgment and the odds from `think`, which come from a sample of imagined deals, and the figures of a rehearsal. The sample is compared with real deals, for promises and answers drawn at random. slow/rehearse.sh checks five full rehearsals, and is run by hand.
 

@@ -1,4 +1,5 @@
 // The file that keeps the player's book between games, with a meaning or a limit on each line.
+import file_changes { Snapshot }
 import io
 import printf
 import ./book { Book }
@@ -11,50 +12,99 @@ const only_entries = "A book holds only meanings and a limit, as in: open 1* = 4
 // `number` counts from 1, and includes blank lines.
 pub data BadLine { number: Int, reason: Text }
 
-pub data BookFile { path: Path, last_save_failed: Bool = false }
+pub type BookFile {
+  path: Path,
+
+  // What this game last read or saved, and what any failed save has tried to write since, as that
+  // may have reached the file. Any other contents were put there by something else.
+  own_contents: List<List<u8>> = [],
+  last_save_failed: Bool = false,
+}
 
 // Answers as the game does, but saves each change first.
 pub fn BookFile.respond(edit self, edit playing: Game, typed: Command) -> Text {
-  // The file is written once for each change that's accepted, and at no other time.
-  claim io.save.calls.size == if (old playing).accepts_change(typed) { 1 } else { 0 }
-  claim typed is :change(_) or io.save never called
-  claim never uses files except [io.save]
+  // A save is tried once for each change that's accepted, and at no other time.
+  claim BookFile.save.calls.size == if (old playing).accepts_change(typed) { 1 } else { 0 }
+  claim typed is :change(_) or BookFile.save never called
+  claim never uses files except [files.read, BookFile.save]
+  claim BookFile.save called or @own_contents == old @own_contents
 
   // A book that has changed is safely in the file by the time of the answer, or else the save
   // failed.
   claim playing.book() == (old playing).book()
     or @last_save_failed
-    or any io.save(path, saved, durable) returned _ {
-      path.bytes == @path.bytes and saved == contents(playing.book()).bytes and durable
+    or any Snapshot.replace_if_unchanged(_, path, saved, _) returned _ {
+      path.bytes == @path.bytes and saved == contents(playing.book()).bytes
     }
 
   // A failure is remembered until a save succeeds.
   claim @last_save_failed
-    == if io.save called { not (io.save returned _) } else { old @last_save_failed }
+    == if BookFile.save called { not (BookFile.save returned _) } else { old @last_save_failed }
 
   if typed is :quit { return @farewell(playing) }
   is_change = playing.accepts_change(typed)
   answer = playing.respond(typed)
   if not is_change { return answer }
 
-  io.save(@path, contents(playing.book())) catch e {
+  @save(contents(playing.book()).bytes) catch e {
     @last_save_failed = true
-    return "{answer}\nYour book wasn't saved ({e}). The next change will try again."
+    return "{answer}\nYour book wasn't saved ({reason(e)}). The next change will try again."
   }
 
   @last_save_failed = false
   answer
 }
 
+// Makes the file if it's missing, and fails with `changed` if something else has written it.
+fn BookFile.save(edit self, bytes: [u8]) {
+  claim never uses files except [files.read, Snapshot.replace_if_unchanged]
+  claim Snapshot.replace_if_unchanged.calls.size <= 1
+  claim succeeds == (Snapshot.replace_if_unchanged returned _)
+
+  // Only this game's own contents are replaced, and nobody else's come to count as its own.
+  claim before Snapshot.replace_if_unchanged(replaced, _, _, _) {
+    replaced.bytes is not some(there) or (old @own_contents).has(there)
+  }
+
+  claim every own in @own_contents { own == bytes or (fails and (old @own_contents).has(own)) }
+
+  found = read_again(@path)
+  if found.bytes is some(there) and not @own_contents.has(there) { fail io.error(@path, :changed) }
+  @own_contents.push(bytes)
+  found.replace_if_unchanged(@path, bytes)
+  @own_contents = [bytes]
+}
+
+fn reason(failure: io.Error) -> Text {
+  if failure.reason is :changed { "the file has changed outside this game" } else { "{failure}" }
+}
+
 fn BookFile.farewell(self, playing: Game) -> Text {
   if @last_save_failed { return playing.farewell_with_book() }
+  kept = @own_contents.last() else return "Good night."
+  if not @is_known_to_hold(kept) { return playing.farewell_with_book() }
   "Your book is kept in {printf.replace_control_chars(@path.display())}.\nGood night."
+}
+
+fn BookFile.is_known_to_hold(self, bytes: [u8]) -> Bool {
+  (read_again(@path).bytes is some(there) and there == bytes) catch _ { false }
+}
+
+fn read_again(path: Path) -> Snapshot {
+  // A book can be loaded from a pipe, but a second read of that would wait for ever.
+  if io.stat(path) is some(found) and found.kind is not :file | :folder {
+    fail io.error(path, :not_file)
+  }
+
+  file_changes.snapshot(path)
 }
 
 fn contents(kept: Book) -> Text { kept.entries().map(entry => "{entry}\n").join("") }
 
+pub data Loaded { file: BookFile, book: Book }
+
 // Until the file is made, the player has the first book.
-pub fn load(path: Path) -> Book {
+pub fn load(path: Path) -> Loaded {
   claim never uses files except [files.read]
 
   // A file that's there and can't be read, or has a bad line, is never taken for a book.
@@ -64,8 +114,11 @@ pub fn load(path: Path) -> Book {
 
   claim if succeeds { parse never failed }
 
-  bytes = io.read(path) catch io.Error { reason: :missing, .. } { return stock_books.starter() }
-  parse(bytes.utf8_lossy())
+  bytes = io.read(path) catch io.Error { reason: :missing, .. } {
+    return Loaded { file: BookFile { path }, book: stock_books.starter() }
+  }
+
+  Loaded { file: BookFile { path, own_contents: [bytes] }, book: parse(bytes.utf8_lossy()) }
 }
 
 // Takes each line as if it were typed into an empty book.

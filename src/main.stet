@@ -1,5 +1,6 @@
 // Humming in the Cage: a partnership bidding game, played a line at a time.
 import cli
+import file_changes { Snapshot }
 import io
 import system
 import ./book { Book }
@@ -18,7 +19,7 @@ data Options {
 Options is cli.Cli { seed as "--seed N", book as "--book FILE" }
 
 // Nothing is saved unless the file was read, or was found to be missing.
-claim before io.save(path, _, _) {
+claim before Snapshot.replace_if_unchanged(_, path, _, _) {
   any book_file.load(loaded) returned _ { loaded.bytes == path.bytes }
 }
 
@@ -49,14 +50,16 @@ fn main() -> u8 {
   options = cli.read<Options>("humming") catch e { return cli.report(e) }
   var ours = stock_books.starter(), kept: BookFile? = none
   if options.book is some(file) {
-    kept = BookFile { path: file.path() }
-    ours = book_file.load(file.path()) catch e {
+    loaded = book_file.load(file.path()) catch e {
       return match e {
         io.Error(failure) => io.report(1, "humming: {failure}")
         book_file.BadLine(bad) =>
           io.report(1, "humming: {file}: line {bad.number}: {system.unquoted_line(bad.reason)}")
       }
     }
+
+    ours = loaded.book
+    kept = loaded.file
   }
 
   seed = options.seed else Random.below(1_000_000)

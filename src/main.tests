@@ -1,8 +1,9 @@
 // These tests run the real main on a simulated machine.
 import server/scenarios {
-  CommandResult, HostProcess, becomes_true, check_concurrent, main_host, power_loss, read_file,
-  read_file_bytes, remove_file, run_command, set_disk_fault, start_command, write_file,
+  CommandResult, HostProcess, becomes_true, main_host, power_loss, read_file, read_file_bytes,
+  remove_file, run_command, set_disk_fault, start_command, write_file,
 }
+import tasks
 import ./command { Change }
 
 // What the game prints after its welcome and first prompt.
@@ -410,15 +411,35 @@ test "whoever changes the file and when, no game overwrites that, or calls a los
   })
 }
 
-test "two games that save at the same time leave one's whole book" with scenarios {
+test "of two games that save at the same time, one keeps its whole book and the other is told"
+    with scenarios {
   scenarios.run(main, autostart: false, () => {
-    arguments = "--seed 3 {with_file}"
-    check_concurrent(
-      arguments,
-      arguments,
-      first_input: "starter\n",
-      second_input: "clear\n1A = 1 echo\n",
-    )
+    games = [start_game(), start_game()]
+    lines = ["1A = 0 echoes", "1D = 2+ echoes"]
+    replies = simulate(only: [], () => tasks.map_index(2, at => ask(games[at], lines[at])))
+    winner = if says_file_changed(replies[0]) { 1 } else { 0 }
+    expect replies[winner] == "Written: {lines[winner]}\n"
+    expect says_file_changed(replies[1 - winner])
+    expect read_file("my.book") == as_file(first_book() + [lines[winner]])
+  })
+}
+
+test "a failed save that reached the file isn't taken for a change made elsewhere" with scenarios {
+  scenarios.run(main, autostart: false, () => {
+    playing = start_game()
+    _ = simulate(() => ask(playing, "1D = 2+ echoes"))
+    if playing.exit_code() is not none { return }
+    expect ask(playing, "limit 4D") == "Written: limit 4D\n"
+    expect next_start() == ["limit 4D"] + first_book() + ["1D = 2+ echoes"]
+  })
+}
+
+test "quit prints the book if its file can no longer be read" with scenarios {
+  scenarios.run(main, autostart: false, () => {
+    write_file("my.book", "1D = 2+ echoes")
+    playing = start_game()
+    main_host().edit_disk(disk => { disk.denied = ["my.book"] })
+    expect ask(playing, "quit") == printed_farewell(["1D = 2+ echoes"])
   })
 }
 

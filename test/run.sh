@@ -34,6 +34,14 @@ wait $! 2> err || true
 exec 3>&-
 test "$(tail -n 1 my.book)" = '1D = 2+ echoes'
 
+# A book that came through a pipe can't be kept there, and the game doesn't wait to read it again.
+mkfifo piped.book
+for line in quit 'limit 4D'; do
+  echo '1D = 2+ echoes' > piped.book &
+  echo "$line" | timeout 60 "$PROGRAM" --book piped.book > out
+  grep -q '^  1D = 2+ echoes' out
+done
+
 # A book with a line for every hum after every lower one is read and saved whole.
 lower=
 for hum in $(for level in $(seq 8); do echo "${level}A ${level}B ${level}C ${level}D"; done); do
