@@ -518,3 +518,52 @@ test "without a file, quit prints a book whose only change is its limit" with sc
       .ends_with("\n  clear\n  limit 4D\n  {first_book().join("\n  ")}\nGood night.\n")
   })
 }
+
+test "clear and starter end with the lines that bring the old book back" with scenarios {
+  scenarios.run(main, autostart: false, () => {
+    (line, options) = (each("clear", "starter"), each("", with_file))
+    entries = ["limit 4D"] + first_book() + ["1D = 2+ echoes"]
+    usual = answers(line).trim_suffix("Good night.\n").cut_text("To use your book again").0
+    expect answers("1D = 2+ echoes\nlimit 4D\n{line}\n", options).contains(
+      "Written: limit 4D\n{usual}To get your book back, paste these lines in:\n{to_paste(entries)}"
+    )
+
+    if options == "" { return }
+    expect read_file("my.book") == if line == "clear" { "" } else { as_file(first_book()) }
+    _ = answers(to_paste(entries), with_file)
+    expect read_file("my.book") == as_file(entries)
+  })
+}
+
+test "neither offers to bring back the first book, or an empty one" with scenarios {
+  scenarios.run(main, autostart: false, () => {
+    expect not answers("starter\nclear\nclear\nstarter\n").contains("To get your book back")
+  })
+}
+
+// What a new game with my.book prints between its seed and its first prompt.
+fn report_at_start() -> List<Text> {
+  lines = run_command("--seed 3 {with_file}").stdout.lines().map(line => "{line}")
+  seed_at = lines.find_where(line => line.contains("--seed 3")) else panic("it names the seed")
+  prompt_at = lines.find_where(line => line.starts_with("Monday")) else panic("it prompts")
+  copy lines[seed_at + 1..prompt_at - 1]
+}
+
+test "a line of the file that takes out earlier meanings is reported with them" with scenarios {
+  scenarios.run(main, autostart: false, () => {
+    contents = "1A = 2 echoes\n1B = 0 echoes\n\n1* = 4+ this\n"
+    write_file("my.book", contents)
+    expect report_at_start() == [
+      "my.book, line 4: 1* = 4+ this",
+      "  in place of: 1A = 2 echoes",
+      "  in place of: 1B = 0 echoes",
+    ]
+
+    expect answers("quit", with_file) == kept_farewell and read_file("my.book") == contents
+    expect answers("limit 4D", with_file) == "Written: limit 4D\n{kept_farewell}"
+    expect read_file("my.book") == "limit 4D\n1* = 4+ this\n"
+
+    write_file("my.book", "1* = 4+ this\n1A = 2 echoes\n1B = 0 echoes\n")
+    expect report_at_start() == []
+  })
+}
