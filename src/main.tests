@@ -567,3 +567,34 @@ test "a line of the file that takes out earlier meanings is reported with them" 
     expect report_at_start() == []
   })
 }
+
+fn shows(printed: Str, meaning: book.Line) -> Bool {
+  printed.lines().any(line => line.trim().trim_prefix("in place of: ") == meaning.text())
+}
+
+test "whatever is typed, a meaning leaves the book only if it's forgotten or shown" (
+  changes: List<Change>,
+) {
+  var playing = Game(3)
+  for change in changes {
+    before = playing.book()
+    reply = playing.respond(:change(change))
+    if listed(before) == first_book() and change is :clear | :starter { continue }
+    for line in before.lines {
+      expect playing.book().lines.has(line)
+        or change == :forget(line.occasion)
+        or shows(reply, line)
+    }
+  }
+}
+
+test "whatever a file holds, each of its meanings is either in the book or reported" (
+  meanings: List<book.Line>,
+) with scenarios {
+  scenarios.run(main, autostart: false, () => {
+    written = meanings.map(line => line.text())
+    write_file("my.book", as_file(written))
+    reported = report_at_start().filter_map(line => "{try line.strip_prefix("  in place of: ")}")
+    expect (next_start() + reported).sorted() == written.sorted()
+  })
+}
