@@ -17,6 +17,7 @@
 11. Gwen never chooses a hum above my limit, and nor does a stand-in who uses my book in a rehearsal. The step that rule 10 calls for is no choice.
 12. The limit never stops me or the rivals from making a call, and nobody infers anything from it.
 13. A save never overwrites a change that was made elsewhere before the save began.
+14. No meaning that I wrote leaves my book unless I `forget` it or am shown it.
 
 ## Other rules
 - The book can be changed or rehearsed only at the pit bottom, before the cards are seen.
@@ -30,7 +31,7 @@
 - In a book's file, a `clear` before the first meaning is skipped, so a limit above it is kept.
 - The limit only takes calls away. Gwen still counts on a better song above it, which you could hum, and may ask a question whose steps are above it.
 - A pass promises nothing, and computer players infer nothing from it, or from a hum's height.
-- A new line removes each earlier line that it wholly covers, and says which.
+- A new line removes each earlier line that it wholly covers, and says which. For a file, that report is in the game's own spelling, and includes a line that only repeats an earlier one.
 - A line that no ride could call for, such as `after 2A 1D` or `raise 1*`, is refused.
 - An answer may be any promise, even `nothing` or one that an earlier answer leaves no hand for. It still takes up a step.
 - A lapse is announced when the partner's turn comes, even if there was never room. If both reasons apply, the rival's hum is the one given.

@@ -25,6 +25,8 @@ Between rides, type lines such as these. Your first book is a little worse than 
 
 The first says that any hum of four verses promises at least four cards that are of that tune or are echoes. `rehearse` plays your book against the rivals' for 4,000 rides, and says which is ahead. In the cage, type a hum or `pass`, or `think` to see the odds.
 
+`clear` empties your book, and `starter` goes back to the first one. Both print the old book in lines that you can paste back in, unless it was empty or the first book.
+
 A slash counts several sorts of card together, and is refused where it could be read two ways. Call a sort full if it names both a tune and a part, where `this` and `next` are tunes and `fragments` isn't. Within one count, a part with no tune can't come anywhere after a full sort, and a tune with no part can't come anywhere before one. So for `Bell openings/middles`, write `Bell openings/Bell middles` if you mean only Bell's, or `middles/Bell openings` if you mean every tune's. For `Bell/Canary openings`, write `Bell openings/Canary openings` or `Canary openings/Bell`.
 
 ## Asking questions
@@ -52,6 +54,7 @@ Between rides, type `limit 4D`, and Gwen chooses no hum above 4D, though she may
 Start with `tmp/main --book my.book`, and each change to your book is saved there before it's answered, so Ctrl-C loses nothing. Scores and rides aren't saved.
 - Until the file exists, you have the first book. The file is made at your first change.
 - It has a meaning or a limit on each line, and you can edit it between games. A limit may be on any line, and the last one wins. The lines are taken as if typed in order into an empty book, so an empty file is an empty book. Blank lines are skipped, and so is a `clear` before the first meaning.
+- Before the first prompt, the game reports each line that takes out earlier meanings, and what it took out.
 - If it can't be read, or has any other line, the game says why, leaves it alone and exits with 1.
 - If a save fails, the game says so and goes on with your change, and the next change tries again.
 - If another game or an editor has made or changed the file since this game last read or saved it, the save fails and the file is left alone. A deleted file is made again at the next change. Two writes at the same instant may still race, and one of them may then be lost.
@@ -77,6 +80,7 @@ The proofs cover what the game works out, and not how it reads what you type or 
 Only tested:
 - What's printed, including the hands and the rows of verses at the surface, the standings, questions, answers and lapses, and the books that `book` and `rivals` list. A referee (src/referee.tests) plays whole weeks, and checks the printed lines against its own copy of the rules.
 - Reading commands, hums, meanings, limits and a book's file, including the rules for slashes and for writing questions, and that a saved or printed book reads back the same, with its questions and its limit.
+- That a meaning leaves your book only if you `forget` it or are shown it, or if you clear the first book.
 - That a limit sways none of the rivals' choices, nor any of Gwen's that would have been within it, and that a rehearsal's stand-ins get it with your book.
 - That `--book` puts the file to use, that a failed save is reported, and that the file holds a whole book with each saved change after a kill, a power cut or a disk fault.
 - What each save and `quit` do and say, under any mix of two games, edits by hand and deletions.

@@ -166,6 +166,11 @@ pub fn Occasion.text(self) -> Text {
 
 pub fn Line.text(self) -> Text { "{@occasion.text()} = {@meaning.text()}" }
 
+// The line, with those that it has taken out below it.
+pub fn Line.text_in_place_of(self, replaced: [Line]) -> Text {
+  @text() + replaced.map(gone => "\n  in place of: {gone.text()}").join("")
+}
+
 pub fn limit_text(limit: Hum) -> Text { "limit {limit.code()}" }
 
 // The limit and then each meaning, as the player would type them.

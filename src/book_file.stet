@@ -2,7 +2,7 @@
 import file_changes { Snapshot }
 import io
 import printf
-import ./book { Book }
+import ./book { Book, Line }
 import ./command { Command }
 import ./game { Game }
 import ./stock_books
@@ -83,8 +83,10 @@ fn BookFile.farewell(self, playing: Game) -> Text {
   if @last_save_failed { return playing.farewell_with_book() }
   kept = @own_contents.last() else return "Good night."
   if not @is_known_to_hold(kept) { return playing.farewell_with_book() }
-  "Your book is kept in {printf.replace_control_chars(@path.display())}.\nGood night."
+  "Your book is kept in {shown(@path)}.\nGood night."
 }
+
+fn shown(path: Path) -> Text { printf.replace_control_chars(path.display()) }
 
 fn BookFile.is_known_to_hold(self, bytes: [u8]) -> Bool {
   (read_again(@path).bytes is some(there) and there == bytes) catch _ { false }
@@ -101,7 +103,8 @@ fn read_again(path: Path) -> Snapshot {
 
 fn contents(kept: Book) -> Text { kept.entries().map(entry => "{entry}\n").join("") }
 
-pub data Loaded { file: BookFile, book: Book }
+// There's a report for each line of the file that took out earlier meanings.
+pub data Loaded { file: BookFile, book: Book, reports: List<Text> = [] }
 
 // Until the file is made, the player has the first book.
 pub fn load(path: Path) -> Loaded {
@@ -118,12 +121,20 @@ pub fn load(path: Path) -> Loaded {
     return Loaded { file: BookFile { path }, book: stock_books.starter() }
   }
 
-  Loaded { file: BookFile { path, own_contents: [bytes] }, book: parse(bytes.utf8_lossy()) }
+  parsed = parse(bytes.utf8_lossy())
+  reports = parsed.replacements.map(its => {
+    "{shown(path)}, line {its.number}: {its.line.text_in_place_of(its.replaced)}"
+  })
+
+  Loaded { file: BookFile { path, own_contents: [bytes] }, book: parsed.book, reports }
 }
 
+data Replacement { number: Int, line: Line, replaced: List<Line> }
+data Parsed { book: Book, replacements: List<Replacement> }
+
 // Takes each line as if it were typed into an empty book.
-fn parse(text: Str) -> Book {
-  var kept = Book()
+fn parse(text: Str) -> Parsed {
+  var kept = Book(), replacements = List<Replacement>()
   for at, line in text.lines() {
     typed = command.parse(line) catch unreadable {
       fail BadLine {
@@ -133,7 +144,12 @@ fn parse(text: Str) -> Book {
     }
 
     match typed {
-      :change(:define(meaning)) => _ = kept.define(meaning)
+      :change(:define(meaning)) => {
+        replaced = kept.define(meaning)
+        if not replaced.is_empty() {
+          replacements.push(Replacement { number: at + 1, line: meaning, replaced })
+        }
+      }
       :change(:limit(hum)) => kept.limit = hum
       :blank => {}
       :change(:clear) if kept.lines.is_empty() => {}  // `quit` prints one before the meanings.
@@ -141,7 +157,7 @@ fn parse(text: Str) -> Book {
     }
   }
 
-  kept
+  Parsed { book: kept, replacements }
 }
 
 fn looks_like_entry(line: Str) -> Bool {

@@ -1,9 +1,9 @@
 test "a file's meanings are taken as if typed in order into an empty book" {
-  expect parse("1B = 5+ Bell\r\n \t\r\n2*\t= 5+ THIS\r\n1* = 4+ this").text()
+  expect parse("1B = 5+ Bell\r\n \t\r\n2*\t= 5+ THIS\r\n1* = 4+ this").book.text()
     == "  2* = 5+ this\n  1* = 4+ this"
 }
 
-expect parse(each("", "\n\n", "clear", "\u{feff}\n CLEAR\nclear\n")) == Book()
+expect parse(each("", "\n\n", "clear", "\u{feff}\n CLEAR\nclear\n")).book == Book()
 
 test "any other line is refused, with its number" {
   line = each("clear", "starter", "forget 1*", "ride", "quit", "2B", "# mine", "2* = lots")
@@ -22,9 +22,10 @@ test "a book that's saved, listed or printed on quitting reads back the same" (
 ) {
   var playing = Game(1)
   for change in changes { _ = playing.respond(:change(change)) }
-  expect parse(contents(playing.book())) == playing.book()
+  expect parse(contents(playing.book())).book == playing.book()
   for shown in [playing.respond(:book), playing.farewell_with_book()] {
-    expect parse(shown.lines().filter(line => line.starts_with("  ")).join("\n")) == playing.book()
+    expect parse(shown.lines().filter(line => line.starts_with("  ")).join("\n")).book
+      == playing.book()
   }
 }
 
@@ -35,7 +36,7 @@ test "a limit may be on any line, and the last one wins" {
     "limit 5B\nclear\n1* = 4+ this",
   )
 
-  expect contents(parse(text)) == "limit 5B\n1* = 4+ this\n"
+  expect contents(parse(text).book) == "limit 5B\n1* = 4+ this\n"
 }
 
 test "a bad limit is refused with its own reason, and a file can't forget one" {

@@ -186,9 +186,10 @@ fn Game.farewell(self) -> Text {
 }
 
 pub fn Game.farewell_with_book(self) -> Text {
-  lines = "  clear\n{@books.us.text()}".trim_end()
-  "To use your book again, paste these lines in next time:\n{lines}\nGood night."
+  "To use your book again, paste these lines in next time:\n{lines_to_paste(@books.us)}\nGood night."
 }
+
+fn lines_to_paste(shown: Book) -> Text { "  clear\n{shown.text()}".trim_end() }
 
 fn Game.at_pit_bottom(edit self, typed: Command) -> Text {
   proved require @cage is none
@@ -206,7 +207,7 @@ fn change_book(edit ours: Book, change: Change) -> Text {
   match change {
     :define(line) => {
       replaced = ours.define(line)
-      "Written: {line.text()}" + replaced.map(gone => "\n  in place of: {gone.text()}").join("")
+      "Written: {line.text_in_place_of(replaced)}"
     }
     :forget(occasion) => if ours.forget(occasion) {
       "Forgotten: {occasion.text()}"
@@ -223,14 +224,20 @@ fn change_book(edit ours: Book, change: Change) -> Text {
       "Your book has no limit."
     }
     :clear => {
-      ours = Book()
-      "Your book is empty now."
+      gone = replace(edit ours, Book())
+      "Your book is empty now." + way_back_to(gone)
     }
     :starter => {
-      ours = stock_books.starter()
-      listing("Back to the first book", ours)
+      gone = replace(edit ours, stock_books.starter())
+      listing("Back to the first book", ours) + way_back_to(gone)
     }
   }
+}
+
+// Ends a reply with the book that has gone, unless one command would bring that back.
+fn way_back_to(gone: Book) -> Text {
+  if gone == Book() or gone == stock_books.starter() { return "" }
+  "\nTo get your book back, paste these lines in:\n{lines_to_paste(gone)}"
 }
 
 fn Game.in_cage(edit self, typed: Command) -> Text {

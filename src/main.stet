@@ -25,9 +25,11 @@ claim before Snapshot.replace_if_unchanged(_, path, _, _) {
 
 claim never uses files except [files.read, BookFile.respond]
 
-fn play(seed: Int, ours: Book, take file: BookFile?) {
+fn play(seed: Int, ours: Book, take file: BookFile?, reports: [Text]) {
   var game = Game(seed, ours), input = io.stdin()
-  Console.print("{guide.welcome}\n(To get these deals again, use --seed {seed}.)\n{game.prompt()}")
+  Console.print("{guide.welcome}\n(To get these deals again, use --seed {seed}.)")
+  for report in reports { Console.print(report) }
+  Console.print(game.prompt())
   loop {
     line = input.read_line() else "quit".bytes
     typed = command.parse(line.utf8_lossy()) catch unreadable {
@@ -48,7 +50,7 @@ fn play(seed: Int, ours: Book, take file: BookFile?) {
 
 fn main() -> u8 {
   options = cli.read<Options>("humming") catch e { return cli.report(e) }
-  var ours = stock_books.starter(), kept: BookFile? = none
+  var ours = stock_books.starter(), kept: BookFile? = none, reports = List<Text>()
   if options.book is some(file) {
     loaded = book_file.load(file.path()) catch e {
       return match e {
@@ -60,9 +62,10 @@ fn main() -> u8 {
 
     ours = loaded.book
     kept = loaded.file
+    reports = loaded.reports
   }
 
   seed = options.seed else Random.below(1_000_000)
-  play(seed, ours, kept) catch e { return io.report(1, "humming: {e}") }
+  play(seed, ours, kept, reports) catch e { return io.report(1, "humming: {e}") }
   0
 }

@@ -225,7 +225,8 @@ test "each kind of change is saved as plain lines, and quit says where" with sce
   scenarios.run(main, autostart: false, () => {
     write_file("my.book", edited_file)
     expect answers("clear\nquit\n", with_file)
-      == "Your book is empty now.\nYour book is kept in my.book.\nGood night.\n"
+      == "Your book is empty now.\nTo get your book back, paste these lines in:\n"
+        + "  clear\n  1* = 4+ this\n  2* = 5+ this\n{kept_farewell}"
     expect next_start() == []
 
     _ = answers("starter\nforget 3*\nquit\n", with_file)
