@@ -446,3 +446,31 @@ test "Gwen doesn't ask as if she could stop there" {
 }
 
 expect guide.help.contains("limit 4D") and guide.help.contains("forget limit")
+
+// A figure from this row of `think`: Gwen's average, and then the chances of three to six verses.
+fn figure(odds: Str, row: Str, column: Size) -> F64 {
+  line = odds.lines().first_where(line => line.starts_with("  {row}")) else panic("it has the row")
+  line.words().list()[column + 1].trim_suffix("%").to_float() else panic("it's a number")
+}
+
+test "think is right after none of those, when the answers count overlapping cards" {
+  var game = riding_with("1A = nothing ask 0-3 Canary; {each(4, 0)}-8 Canary/echoes", 3889)
+  expect calls_in(say(edit game, "1A")) == "1A 3D 4C 5D"
+  shown = say(edit game, "think")
+  expect (figure(shown, "Drift", 1) - 59.0).abs() <= 5.0
+  expect (figure(shown, "Anvil", 2) - 67.0).abs() <= 5.0
+  expect (figure(shown, "Bell", 3) - 26.0).abs() <= 5.0
+  expect (figure(shown, "Canary", 0) - 7.5).abs() <= 0.2
+  expect (figure(shown, "Echoes", 0) - 1.5).abs() <= 0.2
+  expect shown.words().last()?.trim_suffix("%.").to_int() is some(made) and (made - 72).abs() <= 5
+}
+
+test "so it is when that leaves an even rarer hand" {
+  var game = riding_with("1A = nothing ask 0-3 Anvil; {each(4, 0)}-9 Anvil/echoes", 18757)
+  _ = say(edit game, "1A")
+  shown = say(edit game, "think")
+  expect (figure(shown, "Bell", 2) - 69.0).abs() <= 5.0
+  expect (figure(shown, "Anvil", 4) - 68.0).abs() <= 5.0
+  expect (figure(shown, "Anvil", 0) - 7.5).abs() <= 0.2
+  expect (figure(shown, "Bell", 0) - 1.1).abs() <= 0.2
+}
