@@ -1,6 +1,8 @@
 import ./book
-import ./cards { held }
+import ./cards { Tune, held }
 import ./helpers { hum, make_calls, sorted_ride }
+import ./odds
+import ./plain_rules { without }
 import ./promise { Promise }
 import ./ride { Books, Ride }
 
@@ -178,4 +180,71 @@ test "after any answer, imagined hands are about as likely as real ones" {
 
 fn gwens_answer(deal: Deal, answers: [Promise]) -> Size? {
   answers.find_where(answer => answer.is_kept_by(deal.hand(:gwen), :anvil))
+}
+
+// The cards of each tune, and then the echoes.
+fn piles(loose: [Card]) -> List<List<Card>> {
+  Tune.all.map(tune => loose.filter(card => card is :fragment(its, _) and its == tune))
+    + [loose.filter(card => card == :echo)]
+}
+
+// A hand for each way to take 13 of these cards by tunes and echoes, and how many are like it.
+fn every_split(loose: [Card]) -> List<(List<Card>, F64)> {
+  var splits: List<(List<Card>, F64)> = [([], 1.0)]
+  for pile in piles(loose) {
+    var longer = List<(List<Card>, F64)>()
+    for (hand, alike) in splits {
+      var ways = alike
+      for taken in 0..=min(pile.size, 13 - hand.size) {
+        longer.push((hand + pile[..taken], ways))
+        ways *= F64(pile.size - taken) / F64(taken + 1)
+      }
+    }
+
+    splits = longer
+  }
+
+  splits.filter(((hand, _)) => hand.size == 13)
+}
+
+// An answer that rules out a range of lengths in Anvil or Bell, more or less directly.
+fn draw_length(edit rng: random.Rng) -> Text {
+  (tune, other) = if rng.chance(0.7) { ("anvil", "bell") } else { ("bell", "anvil") }
+  range = "{rng.below(5)}-{rng.between(4, 9)}"
+  match rng.below(5) {
+    0 => "0-{rng.between(1, 4)} {tune}"
+    1 => "{range} {tune}/echoes"
+    2 => "{range} {tune}/drift"
+    3 => "{rng.between(3, 7)}-9 {other}/canary/drift"
+    else => "0-{rng.between(3, 6)} {tune}, 0-{rng.between(3, 8)} {other}/echoes"
+  }
+}
+
+test "however a rare answer is worded, think and the computers picture the hands that give it" {
+  set_time_limit(120s)
+  var rng = random.new(each(0..30))
+  deck = Deal.shuffled(edit rng).cards
+  splits = every_split(deck[13..])
+  var answers = List<Text>(), fitting = List<(List<Card>, F64)>()
+  while not (0.0 < fitting.sum(split => split.1) < splits.sum(split => split.1) / 500.0) {
+    answers = List.filled_by(4, _ => draw_length(edit rng))
+    denied = promise.parse(answers.join(" or "))
+    fitting = splits.filter(((hand, _)) => not denied.is_kept_by(hand, :anvil))
+  }
+
+  rivals = without(deck[13..], fitting[0].0) else panic("Gwen's cards are hidden ones")
+  deal = Deal { cards: deck[..13] + rivals[..13] + fitting[0].0 + rivals[13..] }
+  books = Books { us: book.parse("1A = nothing ask {answers.join("; ")}"), rivals: book.Book() }
+  var ride = Ride(deal, books, :you)
+  make_calls(edit ride, "1A - 2B -")
+
+  imagined = imagine(ride.view(), 160, edit rng)
+  for at, row in odds.think(ride.view()).lines()[3..8] {
+    right = fitting.sum(((hand, alike)) => F64(piles(hand)[at].size) * alike)
+      / fitting.sum(split => split.1)
+    shown = row.words().list()[1].to_float() else panic("an average")
+    expect (shown - right).abs() <= 0.15
+    pictured = F64(imagined.sum(dealt => piles(dealt.hand(:gwen))[at].size)) / 160.0
+    expect (pictured - right).abs() <= 0.8
+  }
 }
