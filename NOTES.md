@@ -36,6 +36,7 @@
 - An answer may be any promise, even `nothing` or one that an earlier answer leaves no hand for. It still takes up a step.
 - A lapse is announced when the partner's turn comes, even if there was never room. If both reasons apply, the rival's hum is the one given.
 - The player may break their own definitions, or duck a question, but only with `bluff`. A question that's ducked is over, so no later hum is a step.
+- The odds from `think` are right to within a few points, however a question is worded.
 - Computer players believe as much of a bluff as they can, even an impossible one, and even at the cost of an honest hum. If no deal that they find fits every promise, they go by those that come closest.
 - A computer player never outbids its own partner with a hum that it expects to lose points, counting on any better song that the hum may lead to. The exception is the partner's answer, which it may outbid with a hum that it expects to lose fewer.
 - A computer player that weighs a hum that asks, and has room for its steps, supposes that the rival will pass. In each deal that it imagines, it goes by its partner's step in place of that hum, both for the song that would stand and for any better one. The rival in between weighs the asking hum as if it could stand.

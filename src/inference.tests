@@ -1,5 +1,5 @@
 import ./book
-import ./cards { Tune, held }
+import ./cards { Card, Tune, held }
 import ./helpers { hum, make_calls, sorted_ride }
 import ./odds
 import ./plain_rules { without }
@@ -246,5 +246,44 @@ test "however a rare answer is worded, think and the computers picture the hands
     expect (shown - right).abs() <= 0.15
     pictured = F64(imagined.sum(dealt => piles(dealt.hand(:gwen))[at].size)) / 160.0
     expect (pictured - right).abs() <= 0.8
+  }
+}
+
+test "after an answer and both rivals' promises, think's deals are as likely as real ones" {
+  set_time_limit(120s)
+  var rng = random.new(each(0..12))
+  deal = Deal.shuffled(edit rng)
+  (idris, mair) =
+    (draw_promise(deal.hand(:idris), edit rng), draw_promise(deal.hand(:mair), edit rng))
+  answers = List.filled_by(3, _ => draw_way(edit rng))
+  books = Books {
+    us: book.parse("1A = nothing ask {answers.join("; ")}"),
+    rivals: book.parse("2A = {idris}\n4A = {mair}"),
+  }
+
+  var ride = Ride(deal, books, :you)
+  make_calls(edit ride, "1A 2A")
+  ride.call(:hum(ride.view().right_step() else panic("Gwen was asked")))
+  make_calls(edit ride, "4A")
+
+  said = ride.auction.bids.map(bid => (bid.seat, books.message(bid)))
+  real = List.filled_by(1000, _ => redeal_until(deal, edit rng, dealt => {
+    said.all(((seat, heard)) => heard.is_kept_by(dealt.hand(seat)))
+  }))
+
+  imagined = imagine_at_leisure(ride.view(), 4000, edit rng)
+  for dealt in imagined {
+    expect said.all(((seat, heard)) => heard.is_kept_by(dealt.hand(seat)))
+    expect dealt.hand(:you) == deal.hand(:you) and without(deal.cards, dealt.cards) == []
+  }
+
+  for (seat, promised) in [
+    (Seat.idris, idris),
+    (Seat.gwen, answers.join(" or ")),
+    (Seat.mair, mair),
+  ] {
+    for way in promise.parse("{promised} or 2+ canary openings").ways {
+      expect (percent_keeping(imagined, seat, way) - percent_keeping(real, seat, way)).abs() <= 6
+    }
   }
 }

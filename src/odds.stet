@@ -11,7 +11,7 @@ const imagined_deals = 8000
 pub fn think(view: View) -> Text {
   // With its own random numbers, thinking doesn't change what the others go on to hum.
   var rng = random.new(0)
-  deals = inference.imagine(view, imagined_deals, edit rng)
+  deals = inference.imagine_at_leisure(view, imagined_deals, edit rng)
   seat = view.auction.turn
   var lines: List<Text> = [
     "Going by your cards and everyone's promises:",

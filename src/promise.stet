@@ -58,6 +58,11 @@ fn Clause.counts(self, card: Card, hummed: Tune) -> Bool {
   @groups.any(group => group.has(card, hummed))
 }
 
+// Whether any clause counts one of these cards and not the other.
+pub fn Promise.tells_apart(self, one: Card, other: Card, hummed: Tune) -> Bool {
+  @ways.any(way => way.any(clause => clause.counts(one, hummed) != clause.counts(other, hummed)))
+}
+
 pub fn Promise.is_kept_by(self, hand: [Card], hummed: Tune) -> Bool {
   claim result == is_true_of(self, hand, hummed)
 

@@ -21,6 +21,11 @@ pub spec fn is_true_of(step: Step, hand: [Card]) -> Bool {
     and every earlier in step.denied { not promise.is_true_of(earlier, hand, step.tune) }
 }
 
+pub fn Step.tells_apart(self, one: Card, other: Card) -> Bool {
+  (@answer is some(promised) and promised.tells_apart(one, other, @tune))
+    or @denied.any(earlier => earlier.tells_apart(one, other, @tune))
+}
+
 // About how many cards the hand is from keeping the step. It's 0 if the hand keeps it.
 pub fn Step.distance(self, hand: [Card]) -> Int {
   from_denials = @denied.sum(earlier => {
