@@ -387,7 +387,7 @@ fn passing_after(changes: Str, seed: Int) -> Text {
   var game = Game(seed)
   for line in changes.lines() { _ = say(edit game, line) }
   var shown = say(edit game, "ride")
-  while game.cage is not none { shown.add("\n{say(edit game, "pass")}") }
+  while game.cage is not none { shown.add("\n{say(edit game, "bluff pass")}") }
   shown
 }
 
@@ -473,4 +473,23 @@ test "so it is when that leaves an even rarer hand" {
   expect (figure(shown, "Anvil", 4) - 68.0).abs() <= 5.0
   expect (figure(shown, "Anvil", 0) - 7.5).abs() <= 0.2
   expect (figure(shown, "Bell", 0) - 1.1).abs() <= 0.2
+}
+
+const high_question = "4* = 4+ this/echoes ask 0 echoes; 1 echo"
+
+test "Gwen asks with a hum whose every step is within the limit" {
+  (limit, calls) = each(("4D", "- 3C 4A 5C"), ("5A", "- 3C 4B"), ("5B", "- 3C 4C"))
+  expect calls_in(passing_after("limit {limit}\n{high_question}", 62)).starts_with(calls)
+}
+
+test "she doesn't ask if even the unwritten step would be above it" {
+  (limit, calls) = each(("3D", "- 3A -"), ("4A", "- 3A -"), ("4B", "- 3A 3C"))
+  shown = passing_after("open 3* = 5+ this ask 0 echoes; 1 echo\nlimit {limit}", 125)
+  expect calls_in(shown).starts_with(calls)
+}
+
+test "the player may still ask at the limit, and Gwen answers above it" {
+  var game = Game(0)
+  for line in ["limit 4D", high_question, "ride"] { _ = say(edit game, line) }
+  expect say(edit game, "4D").contains("  Gwen   5 Canary  answers")
 }

@@ -69,3 +69,9 @@ test "a limit binds both stand-ins who use its book, on either side of the deal"
   report = rehearse(Books { us: limited, rivals: stock_books.rivals() }, 8, 1)
   expect report.ours.led == 0 and report.theirs.led == 16
 }
+
+test "stand-ins never ask a question whose steps are above their book's limit" {
+  limited = book.parse("limit 1A\n{stock_books.starter().text()}\n{echo_line}")
+  expect rehearse(Books { us: limited, rivals: stock_books.rivals() }, 8, 1).questions
+    == [Tally { line: book.parse_line(echo_line), answered: 0, lapsed: 0 }]
+}
