@@ -4,7 +4,7 @@ import ./auction { Bid, Call, Hum, rung }
 import ./cards { Deal, Tune }
 import ./inference
 import ./message { is_true_of }
-import ./ride { Ride, View, is_after }
+import ./ride { Ride, View, is_after, questions_reach_the_partner }
 import ./score
 import ./verses
 
@@ -169,6 +169,20 @@ fn news_in_answer(answers: List<Hum>?) -> F64 {
 
 fn mean<T>(items: [T], value: fn(T) -> Int) -> F64 {
   F64(items.sum(item => value(item))) / F64(items.size)
+}
+
+// Follows a computer's turn by the rival's pass. The partner never has to answer above the limit.
+pub fn no_question_forces_a_step_above_the_limit(edit ride: Ride, edit rng: random.Rng) -> Bool {
+  require not ride.auction.is_over()
+  claim result
+
+  asker = ride.view()
+  limit = own_limit(asker) else return true
+  call = take_turn(edit ride, edit rng)
+  spec rival = ride.view()
+  ride.call(:pass) catch _ { return ride.auction.is_over() }
+  proof questions_reach_the_partner(asker, call, rival, :pass, ride.view())
+  ride.view().right_step() is not some(step) or not step.is_above(limit)
 }
 
 // Lets computers make every call that's left.
