@@ -1,7 +1,7 @@
 # Notes
 
 ## Open questions
-- Should the limit bind Gwen's answers too? "Gwen then hums nothing above 4D" clashes with rule 10 when her right step is above the limit. Rule 10 is kept, so she answers: a lower step would be false, and a lapse would let the limit change what a question does.
+None.
 
 ## Rules that must always hold
 1. My computer partner never hums something that its hand contradicts under my definitions. Nor do the rivals under theirs. A step is defined by its question, and that includes what it denies.
@@ -13,11 +13,12 @@
 7. However the game is stopped, even during a save, the `--book` file holds a whole book, with every change that the game has answered without reporting a failed save.
 8. Any book that the game saves or prints reads back with the same meaning for every hum, questions included, and the same limit.
 9. A file that the game couldn't read is left exactly as it was.
-10. A computer player answers every question that hasn't lapsed, with the one step that's right for its hand.
+10. A computer player answers every question that hasn't lapsed, with the one step that's right for its hand, even above the limit.
 11. Gwen never chooses a hum above my limit, and nor does a stand-in who uses my book in a rehearsal. The step that rule 10 calls for is no choice.
 12. The limit never stops me or the rivals from making a call, and nobody infers anything from it.
 13. A save never overwrites a change that was made elsewhere before the save began.
 14. No meaning that I wrote leaves my book unless I `forget` it or am shown it.
+15. If the rival passes, no question that Gwen chooses calls for a step above my limit.
 
 ## Other rules
 - The book can be changed or rehearsed only at the pit bottom, before the cards are seen.
@@ -29,7 +30,7 @@
 - The game makes no folder for the file.
 - A book's file may not hold the sentences that `quit` prints around a book, or `forget limit`.
 - In a book's file, a `clear` before the first meaning is skipped, so a limit above it is kept.
-- The limit only takes calls away. Gwen still counts on a better song above it, which you could hum, and may ask a question whose steps are above it.
+- The limit only takes calls away. Gwen still counts on a better song above it, which you could hum.
 - A pass promises nothing, and computer players infer nothing from it, or from a hum's height.
 - A new line removes each earlier line that it wholly covers, and says which. For a file, that report is in the game's own spelling, and includes a line that only repeats an earlier one.
 - A line that no ride could call for, such as `after 2A 1D` or `raise 1*`, is refused.

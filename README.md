@@ -46,6 +46,7 @@ The hum promises what's before `ask`. Each answer is a promise about the partner
 ## Reining Gwen in
 Between rides, type `limit 4D`, and Gwen chooses no hum above 4D, though she may hum 4D itself. She weighs the calls that are left as usual.
 - **She still answers your questions,** even if her step is above the limit.
+- **She asks only if every step would be within the limit** when the rival passes, including the unwritten one. A rival's hum can still push your step above it. A question with no room up to 8D lapses, so then only her own hum counts.
 - It doesn't bind you or the rivals, and nobody infers anything from it. In a rehearsal, it binds both stand-ins who use your book.
 - A new limit replaces the old one. `forget limit` removes it, and so do `clear` and `starter`.
 - It's part of your book. `book` lists it first, and it's saved and printed with the meanings.
@@ -67,7 +68,7 @@ Proved, for every deal and every book:
 - **Promises.** A computer player's hum is always true of its hand, and so is yours unless you bluff. A hum is judged by its pair's book, or if it's a step, by what it promises and denies. A computer only chooses calls that are allowed, and each hum on offer to you would be accepted.
 - **Questions.** A question lapses just as described above. If it doesn't, a computer player answers with the step for the first answer that its hand keeps, and so do you unless you bluff. That step is true of the hand, and no other is. Each step promises its own answer and denies the earlier ones, by the asking hum's tune, and never asks. No hum is a step except on the partner's next turn.
 - **Books.** A ride is played under the two books that the game holds. Yours changes only when you ask, and never during a ride, and the rivals' never changes. Unless it's a step, a hum promises and asks what the last line that covers it says, with `open`, `reply`, `raise` and `after` as the game explains them. A new line takes effect wherever it applies and changes no other meaning. It takes out just the lines that it wholly covers, and `forget` takes out just the line for that occasion.
-- **The limit.** Gwen hums nothing above your limit, except to answer a question. She may still ask one that you have to answer above it. The rivals' book has no limit. No limit changes which calls are accepted, from anyone, or what a hum says. Yours stays until you replace or remove it, and `limit` and `forget limit` change no meaning.
+- **The limit.** Gwen hums nothing above your limit, except to answer a question. If she asks one and the rival passes, your step is within the limit. The rivals' book has no limit. No limit changes which calls are accepted, from anyone, or what a hum says. Yours stays until you replace or remove it, and `limit` and `forget limit` change no meaning.
 - **Your book's file.** With a file in use, the game tries to save each change to your book before it replies. Only a command to change the book writes the file, and only if the file was read and accepted at the start, or found missing. A save replaces the file only if it has just found it missing, or holding what this game remembers reading or writing. Spotting a bad line, starting with the book and the bytes that were read, and writing every line of it back are only tested.
 - **Dealing.** Only `ride` deals the cards. A blank line changes nothing, and repeats the prompt.
 - **The humming.** Every hum is higher than the one before, in the order 1A to 8D, and none is made twice. The turn goes round, and so does the opener. The humming ends after three passes, or four if nobody has hummed, and can't go on for ever. No computer calls in your place, and a refused call changes nothing.
@@ -81,10 +82,10 @@ Only tested:
 - What's printed, including the hands and the rows of verses at the surface, the standings, questions, answers and lapses, and the books that `book` and `rivals` list. A referee (src/referee.tests) plays whole weeks, and checks the printed lines against its own copy of the rules.
 - Reading commands, hums, meanings, limits and a book's file, including the rules for slashes and for writing questions, and that a saved or printed book reads back the same, with its questions and its limit.
 - That a meaning leaves your book only if you `forget` it or are shown it, or if you clear the first book.
-- That a limit sways none of the rivals' choices, nor any of Gwen's that would have been within it, and that a rehearsal's stand-ins get it with your book.
+- That a limit sways none of the rivals' choices, nor any of Gwen's that would have been within it, steps and all, and that a rehearsal's stand-ins get it with your book.
 - That `--book` puts the file to use, that a failed save is reported, and that the file holds a whole book with each saved change after a kill, a power cut or a disk fault.
 - What each save and `quit` do and say, under any mix of two games, edits by hand and deletions.
 - That the deck has four of each card, that each ride gets a different deal, and that every hum that fits your hand is offered.
-- The computers' judgment and the odds from `think`, which come from a sample of imagined deals, and the figures of a rehearsal. The sample is compared with real deals, for promises and answers drawn at random, and with an exact count of hands for rare answers. Once Gwen has answered a question, `think` draws evenly from all the deals that fit. A computer does so after a rare answer, unless there are too many shapes of hand to count in a turn, when its guess is rougher. slow/rehearse.sh checks five full rehearsals, and is run by hand.
+- The computers' judgment and the odds from `think`, which come from a sample of imagined deals, and the figures of a rehearsal. The sample is compared with real deals, for promises and answers drawn at random, and with an exact count of hands for rare answers. Once Gwen has answered a question, `think` draws evenly from all the deals that fit. A computer does so after a rare answer, unless there are too many shapes of hand to count in a turn, when its guess is rougher. slow/rehearse.sh checks six full rehearsals, and is run by hand.
 
 Checked as the game runs: indexes and sums that the compiler hasn't proved safe, and that an imagined deal has 52 cards. A failure there stops the program.

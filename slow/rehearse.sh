@@ -28,3 +28,7 @@ printf 'limit 8D\nrehearse\n' | "$program" | grep -q 'behind by 0\.57 points'
 # A high question no longer costs four points a ride, since the asker allows for its answer.
 printf '4* = 4+ this/echoes ask 0 echoes; 1 echo\nrehearse\n' \
   | "$program" | grep -q 'behind by [01]\.[0-9]* points'
+
+# No stand-in asks a question whose steps are above the limit.
+printf 'limit 1A\nopen 1A = nothing ask 0 echoes; 1 echo\nrehearse\n' \
+  | "$program" | grep -q '^  *0  *0  *0  *open 1A = '

@@ -49,6 +49,7 @@ pub fn choose(view: View, edit rng: random.Rng) -> Call {
   claim view.allows(result)
   claim if result is :hum(hum) { is_true_of(view.message(hum), view.hand) }
   claim is_within(result, own_limit(view)) or view.turn() is :asked(_)
+  claim result is not :hum(hum) or not asks_above_limit(view, hum)
 
   // An answer is no choice, so it's given even if it's above the limit.
   if view.right_step() is some(right) { return :hum(right) }
@@ -62,6 +63,7 @@ pub fn choose(view: View, edit rng: random.Rng) -> Call {
 fn best_call(view: View, deals: [Deal], onlookers: [Deal]) -> Call {
   proved require view.allows(:pass)
   claim view.allows(result) and is_within(result, own_limit(view))
+  claim result is not :hum(hum) or not asks_above_limit(view, hum)
 
   outlooks = deals.map(deal => Tune.all.map(tune => {
     verses.most_verses(deal.pooled(view.auction.turn), tune)
@@ -76,7 +78,7 @@ fn best_call(view: View, deals: [Deal], onlookers: [Deal]) -> Call {
     invariant view.allows(best)  // It starts as a pass, and only an allowed hum replaces it.
 
     if limit is some(highest) and hum.is_above(highest) { break }
-    if not view.allows(:hum(hum)) { continue }
+    if not view.allows(:hum(hum)) or asks_above_limit(view, hum) { continue }
     answers = imagined_answers(view, hum, deals)
     bits = news(view, hum, onlookers) + news_in_answer(answers)
     worth = worth_of_humming(view.bid(hum), answers, outlooks, bits)
@@ -95,6 +97,14 @@ fn best_call(view: View, deals: [Deal], onlookers: [Deal]) -> Call {
 
 // A limit goes with its book, which a rehearsal gives to each pair of seats in turn.
 fn own_limit(view: View) -> Hum? { view.books.used_by(view.auction.turn.pair).limit }
+
+// Whether the hum asks a question whose last step would be above the limit, if the rival passed.
+// One with no room for its steps would lapse, and so calls for none.
+fn asks_above_limit(view: View, hum: Hum) -> Bool {
+  limit = own_limit(view) else return false
+  question = view.message(hum).question() else return false
+  hum.raised_by(question.step_count()) is some(last) and last.is_above(limit)
+}
 
 // The points to expect if the top hum stands.
 fn worth_of_passing(view: View, deals: [Deal]) -> F64 {
@@ -179,8 +189,9 @@ pub fn no_question_forces_a_step_above_the_limit(edit ride: Ride, edit rng: rand
   asker = ride.view()
   limit = own_limit(asker) else return true
   call = take_turn(edit ride, edit rng)
-  spec rival = ride.view()
-  ride.call(:pass) catch _ { return ride.auction.is_over() }
+  rival = ride.view()
+  if not rival.allows(:pass) { return true }
+  ride.call(:pass) catch _ { return false }
   proof questions_reach_the_partner(asker, call, rival, :pass, ride.view())
   ride.view().right_step() is not some(step) or not step.is_above(limit)
 }

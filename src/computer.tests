@@ -181,9 +181,14 @@ test "the partner outbids your answer to lose fewer points, but not an ordinary 
   expect worth_of_passing(ride.view(), deals) == -5.0
 }
 
-test "a limit changes no call, except one that its own pair would have chosen above it" {
+// The highest that a hum takes its pair if the rival passes, when `echo_line` is the only question.
+fn reach(view: View, made: Hum) -> Hum {
+  if view.message(made).question() is none { made } else { hum("1D") }
+}
+
+test "a limit changes no call, except one that would have taken its own pair above it" {
   set_time_limit(120s)
-  (seed, limit) = (each(0..6), hum(each("1A", "3B", "4D")))
+  (seed, limit) = (each(0..6), hum(each("1A", "1C", "1D", "3B", "4D")))
   var rng = random.new(seed), ours = stock_books.starter()
   _ = ours.define(book.parse_line(echo_line))
   free = Books { us: ours, rivals: stock_books.rivals() }
@@ -195,12 +200,18 @@ test "a limit changes no call, except one that its own pair would have chosen ab
     unlimited = choose(View { ..view, books: free }, edit free_rng)
     call = choose(view, edit rng)
     is_bound = view.auction.turn.pair == :us and view.right_step() is none
-    if is_bound and unlimited is :hum(wanted) and wanted.is_above(limit) {
-      expect call is not :hum(chosen) or not chosen.is_above(limit)
+    if is_bound and unlimited is :hum(wanted) and reach(view, wanted).is_above(limit) {
+      expect call is not :hum(chosen) or not reach(view, chosen).is_above(limit)
     } else {
       expect call == unlimited
     }
 
     ride.call(call)
   }
+}
+
+test "a limit bars no question that has no room for its steps" {
+  (code, is_barred) = each(("7D", false), ("8A", true), ("8B", false), ("8C", false))
+  ride = sorted_ride("limit 8C\n{code} = nothing ask 0 echoes; 1 echo")
+  expect asks_above_limit(ride.view(), hum(code)) == is_barred
 }

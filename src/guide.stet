@@ -85,6 +85,7 @@ pub const help = """
     2B = 4+ Bell   write a meaning          forget 2B  take that line out
     clear          empty your book          starter    go back to the first book
     limit 4D       Gwen chooses no hum above 4D, though she still answers questions.
+                   She asks only if every step is within it when the rival passes.
                    It's part of your book, and doesn't bind you or the rivals.
     forget limit   remove the limit, as clear and starter also do
     rehearse       try your book against the rivals', which takes some seconds
