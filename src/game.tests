@@ -493,3 +493,8 @@ test "the player may still ask at the limit, and Gwen answers above it" {
   for line in ["limit 4D", high_question, "ride"] { _ = say(edit game, line) }
   expect say(edit game, "4D").contains("  Gwen   5 Canary  answers")
 }
+
+test "a count of exactly one is singular in the cage too" {
+  expect passing_after("limit 4D\n{high_question}", 62)
+    .contains("  Gwen   4 Anvil   promises 4+ Anvil/echoes (asks 0 echoes; 1 echo)\n")
+}

@@ -599,3 +599,17 @@ test "whatever a file holds, each of its meanings is either in the book or repor
     expect (next_start() + reported).sorted() == written.sorted()
   })
 }
+
+test "a count of exactly one is written, listed and saved in the singular" with scenarios {
+  scenarios.run(main, autostart: false, () => {
+    singular = "1A = 1 echo, 1 Bell close/echo or 1 fragment "
+      + "ask 1 opening; 1+ echoes; 0-1 echoes; 2 fragments"
+    mixed = "1A = 1 echoes, 1 Bell closes/echoes or 1 fragments "
+      + "ask 1 openings; 1+ echo; 0-1 echo; 2 fragment"
+    expect answers(mixed, with_file) == "Written: {singular}\n{kept_farewell}"
+    expect read_file("my.book") == as_file(first_book() + [singular])
+
+    write_file("my.book", each(singular, mixed))
+    expect next_start() == [singular]
+  })
+}
