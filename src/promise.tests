@@ -116,3 +116,20 @@ test "a refusal offers two counts that can be written, and one counts each sort 
   expect Set.of(alone) == Set.of(sorts)
   expect carried.size == sorts.size and carried != alone
 }
+
+test "any count's nouns are singular just if it's exactly one, and are read either way" (
+  groups: Groups,
+  hummed: Tune?,
+) {
+  plurals = ["echoes", "openings", "middles", "closes", "fragments"]
+  singulars = ["echo", "opening", "middle", "close", "fragment"]
+  for (low, high) in [(0, 0), (1, 1), (2, 2), (11, 11), (0, 1), (1, 2), (1, 13)] {
+    written = Clause { low, high, groups }.text(hummed)
+    var singular = copy written
+    for at, noun in plurals { singular = singular.replace(noun, singulars[at]) }
+    var plural = copy singular
+    for at, noun in singulars { plural = plural.replace(noun, plurals[at]) }
+    expect written == if low == high == 1 { singular } else { plural }
+    expect parse(singular) == parse(plural)
+  }
+}
