@@ -25,6 +25,8 @@ Between rides, type lines such as these. Your first book is a little worse than 
 
 The first says that any hum of four verses promises at least four cards that are of that tune or are echoes. `rehearse` plays your book against the rivals' for 4,000 rides, and says which is ahead. In the cage, type a hum or `pass`, or `think` to see the odds.
 
+Singular and plural are both accepted with any count. The game writes the singular for exactly one, as in `1 echo` or `1 Bell close`.
+
 `clear` empties your book, and `starter` goes back to the first one. Both print the old book in lines that you can paste back in, unless it was empty or the first book.
 
 A slash counts several sorts of card together, and is refused where it could be read two ways. Call a sort full if it names both a tune and a part, where `this` and `next` are tunes and `fragments` isn't. Within one count, a part with no tune can't come anywhere after a full sort, and a tune with no part can't come anywhere before one. So for `Bell openings/middles`, write `Bell openings/Bell middles` if you mean only Bell's, or `middles/Bell openings` if you mean every tune's. For `Bell/Canary openings`, write `Bell openings/Canary openings` or `Canary openings/Bell`.

@@ -226,10 +226,10 @@ fn riding_with(line: Str, seed: Int) -> Game {
 test "a hum that asks is offered and shown with its question, even if it promises nothing" {
   var game = riding_with(echo_line, 1)
   offer = say(edit game, each("", "hums"))
-  expect offer.contains("    1A would promise nothing (asks 0 echoes; 1 echoes)\n")
+  expect offer.contains("    1A would promise nothing (asks 0 echoes; 1 echo)\n")
   expect offer.contains("Promising nothing: 4A ")
   expect say(edit game, "1A")
-    .starts_with("  You    1 Anvil   promises nothing (asks 0 echoes; 1 echoes)\n")
+    .starts_with("  You    1 Anvil   promises nothing (asks 0 echoes; 1 echo)\n")
 }
 
 test "a contradicted hum is refused with its question too" {
@@ -241,15 +241,14 @@ test "Gwen answers with her step, whatever the book says of that hum" {
   var game = riding_with(echo_line, 1)
   shown = say(edit game, "1A").lines()
   expect shown[1].starts_with("  Idris  2 Anvil ")
-  expect shown[2] == "  Gwen   2 Canary  answers (promises 1 echoes, and denies 0 echoes)"
+  expect shown[2] == "  Gwen   2 Canary  answers (promises 1 echo, and denies 0 echoes)"
   expect say(edit game, "think").contains("  Echoes   1.0\n")
 }
 
 test "Gwen's last step says none of those" {
   var game = riding_with(echo_line, 4)
-  expect say(edit game, "1A").contains(
-    "  Idris  pass\n  Gwen   1 Drift   answers none of those (denies 0 echoes; 1 echoes)\n"
-  )
+  expect say(edit game, "1A")
+    .contains("  Idris  pass\n  Gwen   1 Drift   answers none of those (denies 0 echoes; 1 echo)\n")
 }
 
 test "Gwen answers whatever it costs, and her step can stand and be sung" {
@@ -289,10 +288,10 @@ fn asked_by_gwen(other_line: Str = "4A = 6+ this") -> Game {
 
 test "when Gwen asks, the prompt has her question, and only the right step is on offer" {
   var game = asked_by_gwen()
-  offer = "    3B would answer none of those (denies 0 echoes; 1 echoes)"
+  offer = "    3B would answer none of those (denies 0 echoes; 1 echo)"
   expect say(edit game, "hums") == offer
   expect say(edit game, "")
-    == "Your turn: hum 3B to answer Gwen, who asks 0 echoes; 1 echoes.\n{offer}"
+    == "Your turn: hum 3B to answer Gwen, who asks 0 echoes; 1 echo.\n{offer}"
 }
 
 test "when Gwen asks, any other call is refused with a pointer to bluff" {
@@ -305,7 +304,7 @@ test "when Gwen asks, any other call is refused with a pointer to bluff" {
 test "the player's right step is accepted, and asks nothing" {
   var game = asked_by_gwen()
   (answer, some(rest)) = say(edit game, each("3B", "bluff 3B")).cut('\n') else panic("it goes on")
-  expect answer == "  You    3 Bell    answers none of those (denies 0 echoes; 1 echoes)"
+  expect answer == "  You    3 Bell    answers none of those (denies 0 echoes; 1 echo)"
   expect not rest.contains("answers") and not rest.contains("lapsed")
 }
 
@@ -347,7 +346,7 @@ test "a rehearsal has a row for each line that asks, and for no other" {
   expect heading == "  Questions asked        answered     lapsed"
   expect unused
     == "            0            0            0            after 8C 8D = nothing ask 0 echoes"
-  expect echoes.ends_with(" open 1A = nothing ask 0 echoes; 1 echoes")
+  expect echoes.ends_with(" open 1A = nothing ask 0 echoes; 1 echo")
   [asked, answered, lapsed, ..] =
     echoes.words().filter_map(word => word.to_int()) else panic("three counts")
   expect answered > 0 and answered + lapsed == asked

@@ -469,7 +469,7 @@ test "a question is saved, replaced and forgotten with its line" with scenarios 
     _ = ask(playing, "1A = 4+ this or 2+ echoes ask 0 echoes, 0-2 this; 3 this or 1 echo")
     playing.signal(:kill)
     expect next_start()
-      == first_book() + ["1A = 4+ this or 2+ echoes ask 0 echoes, 0-2 this; 3 this or 1 echoes"]
+      == first_book() + ["1A = 4+ this or 2+ echoes ask 0 echoes, 0-2 this; 3 this or 1 echo"]
 
     if each(false, true) {
       _ = answers("1A = 4+ this", with_file)

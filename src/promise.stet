@@ -173,20 +173,22 @@ pub fn Promise.text(self, hummed: Tune? = none) -> Text {
 }
 
 fn Clause.text(self, hummed: Tune?) -> Text {
-  groups = slashed(@groups, hummed)
+  groups = slashed(@groups, hummed, is_singular: @low == @high == 1)
   if @low == @high { return "{@low} {groups}" }
   if @high == cards.hand_size { "{@low}+ {groups}" } else { "{@low}-{@high} {groups}" }
 }
 
-fn slashed(groups: [Group], hummed: Tune? = none) -> Text {
-  groups.map(group => group.text(hummed)).join("/")
+fn slashed(groups: [Group], hummed: Tune? = none, is_singular: Bool = false) -> Text {
+  groups.map(group => group.text(hummed, is_singular)).join("/")
 }
 
-fn Group.text(self, hummed: Tune?) -> Text {
+fn Group.text(self, hummed: Tune?, is_singular: Bool = false) -> Text {
+  ending = if is_singular { "" } else { "s" }
   match self {
-    :echoes => "echoes"
-    :fragments(:every_tune, some(part)) => "{part.name}s"
-    :fragments(tunes, some(part)) => "{tunes.text(hummed)} {part.name}s"
+    :echoes => if is_singular { "echo" } else { "echoes" }
+    :fragments(:every_tune, some(part)) => "{part.name}{ending}"
+    :fragments(:every_tune, none) => "fragment{ending}"
+    :fragments(tunes, some(part)) => "{tunes.text(hummed)} {part.name}{ending}"
     :fragments(tunes, none) => tunes.text(hummed)
   }
 }
@@ -289,7 +291,7 @@ fn parse_part(word: Str) -> Part? { Part.from_name(word.trim_suffix("s")) }
 
 fn parse_tunes(word: Str) -> Tunes? {
   match word {
-    "fragments" => :every_tune
+    "fragment" | "fragments" => :every_tune
     "this" => :this
     "next" => :next
     else => :named(try Tune.from_name(word))
