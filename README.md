@@ -88,6 +88,6 @@ Only tested:
 - That `--book` puts the file to use, that a failed save is reported, and that the file holds a whole book with each saved change after a kill, a power cut or a disk fault.
 - What each save and `quit` do and say, under any mix of two games, edits by hand and deletions.
 - That the deck has four of each card, that each ride gets a different deal, and that every hum that fits your hand is offered.
-- The computers' judgment and the odds from `think`, which come from a sample of imagined deals, and the figures of a rehearsal. The sample is compared with real deals, for promises and answers drawn at random, and with an exact count of hands for rare answers. Once Gwen has answered a question, `think` draws evenly from all the deals that fit. A computer does so after a rare answer, unless there are too many shapes of hand to count in a turn, when its guess is rougher. slow/rehearse.sh checks six full rehearsals, and is run by hand.
+- The computers' judgment and the odds from `think`, which come from a sample of imagined deals, and the figures of a rehearsal. The sample is compared with real deals, for promises and answers drawn at random, and with an exact count of hands for rare answers. Once Gwen has answered a question, `think` draws evenly from all the deals that fit. A computer does so after a rare answer, unless there are too many shapes of hand to count in a turn, when its guess is rougher. slow/rehearse.sh checks seven full rehearsals, and is run by hand.
 
 Checked as the game runs: indexes and sums that the compiler hasn't proved safe, and that an imagined deal has 52 cards. A failure there stops the program.

@@ -12,6 +12,15 @@ Stand-ins rode 4,000 times, and each book got the same cards.
 Your book is behind by 0.57 points a ride, give or take 0.28.
 Good night."
 
+# A book that asks a question has this report, with a row for the question.
+test "$(printf 'open 1* = 4+ this ask 0-2 this; 3 this; 4 this\nrehearse\n' \
+  | "$program" | sed -n '/^  Yours/,/^Your book/p')" = "\
+  Yours     2,143        1,660        20,475
+  Theirs    1,857        1,434        24,591
+  Questions asked        answered     lapsed
+            1,157        975          182          open 1* = 4+ this ask 0-2 this; 3 this; 4 this
+Your book is behind by 1.03 points a ride, give or take 0.28."
+
 # A question is asked and answered, and each asking is either answered or lapses.
 printf 'clear\nopen 1A = nothing ask 0 echoes; 1 echo\nafter 8C 8D = nothing ask 0 echoes\nrehearse\n' \
   | "$program" | tr -d , | awk '

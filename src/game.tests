@@ -497,3 +497,49 @@ test "a count of exactly one is singular in the cage too" {
   expect passing_after("limit 4D\n{high_question}", 62)
     .contains("  Gwen   4 Anvil   promises 4+ Anvil/echoes (asks 0 echoes; 1 echo)\n")
 }
+
+test "a command for the cage is refused at the pit bottom" {
+  var game = Game(1)
+  expect say(edit game, each("hand", "hums", "think", "2B", "pass", "bluff 2B"))
+    == "The cards haven't been dealt yet. Type ride."
+}
+
+test "in the cage, rehearse is refused, and ride only repeats the prompt" {
+  var game = Game(1)
+  dealt = say(edit game, "ride")
+  expect say(edit game, "rehearse")
+    == "There's no room to rehearse in the cage. Try after this ride."
+  prompt = say(edit game, "ride")
+  expect prompt.starts_with("Your turn: hum, or pass.\n") and dealt.ends_with("\n{prompt}")
+}
+
+test "clear and starter offer back a book that has only a limit" {
+  var game = Game(1)
+  for line in ["clear", "limit 4D"] { _ = say(edit game, line) }
+  way_back = "\nTo get your book back, paste these lines in:\n  clear\n  limit 4D"
+  if each(false, true) {
+    expect say(edit game, "clear") == "Your book is empty now.{way_back}"
+  } else {
+    expect say(edit game, "starter").ends_with(way_back)
+  }
+}
+
+test "a meaning is written back in the game's own spelling" {
+  var game = Game(1)
+  expect say(edit game, "1A = 1-1 echoes, 3-13 this, 13+ fragments, 2 fragments openings")
+    == "Written: 1A = 1 echo, 3+ this, 13 fragments, 2 openings"
+}
+
+test "a seed always gives the same calls and the same odds" {
+  var game = Game(3)
+  _ = say(edit game, "ride")
+  expect calls_in(say(edit game, "pass")) == "- 2D 4B 4C"
+  expect say(edit game, "think").lines()[3..].join("\n") == """
+      Anvil    2.8        96%   59%    9%    0%
+      Bell     3.0        92%   51%    5%    0%
+      Canary   3.2        69%   13%    0%    0%
+      Drift    3.0        87%   32%    1%    0%
+      Echoes   1.1
+    If it stands, the chance that 4 Canary is made is 96%.
+    """
+}

@@ -613,3 +613,22 @@ test "a count of exactly one is written, listed and saved in the singular" with 
     expect next_start() == [singular]
   })
 }
+
+test "a file's repeated meaning is reported in the game's spelling, and a second limit isn't"
+    with scenarios {
+  scenarios.run(main, autostart: false, () => {
+    write_file(
+      "my.book",
+      "limit 3A\n1a = 1 ECHOES\n1A = 1 echo\n2B = 5+ Bell\nlimit 4D\n2* = 4+ this\n",
+    )
+
+    expect report_at_start() == [
+      "my.book, line 3: 1A = 1 echo",
+      "  in place of: 1A = 1 echo",
+      "my.book, line 6: 2* = 4+ this",
+      "  in place of: 2B = 5+ Bell",
+    ]
+
+    expect next_start() == ["limit 4D", "1A = 1 echo", "2* = 4+ this"]
+  })
+}

@@ -34,6 +34,14 @@ wait $! 2> err || true
 exec 3>&-
 test "$(tail -n 1 my.book)" = '1D = 2+ echoes'
 
+# A book that's named by a symbolic link is saved in the file behind it, and the link stays.
+echo '1D = 2+ echoes' > real.book
+ln -s real.book link.book
+printf 'limit 4D\nquit\n' | "$PROGRAM" --book link.book > out
+grep -qx 'Your book is kept in link\.book\.' out
+test -L link.book
+printf 'limit 4D\n1D = 2+ echoes\n' | cmp - real.book
+
 # A book that came through a pipe can't be kept there, and the game doesn't wait to read it again.
 mkfifo piped.book
 for line in quit 'limit 4D'; do
