@@ -87,8 +87,11 @@ pub fn Deal.shuffled(edit rng: random.Rng) -> Deal {
   Deal { cards }
 }
 
+// Where this seat's hand starts in a deal's cards.
+pub fn Seat.first_place(self) -> Size { Int(self) * hand_size }
+
 pub fn Deal.hand(self, seat: Seat) -> [Card] {
-  @cards[Int(seat) * hand_size..(Int(seat) + 1) * hand_size]
+  @cards[seat.first_place()..seat.first_place() + hand_size]
 }
 
 // The cards of this seat and its partner, together.

@@ -98,7 +98,7 @@ fn Census.deal(self, take deal: Deal, take loose: List<Card>, edit rng: random.R
 
     // The hand gets the first cards of each sort, so they're shuffled anew for each hand.
     rng.shuffle(edit loose)
-    var rest = List<Card>(), place = Int(stage.hand.seat) * hand_size
+    var rest = List<Card>(), place = stage.hand.seat.first_place()
     for card in loose {
       sort = stage.sort_of_kind[kind_of(card)]
       if wanted[sort] == 0 {

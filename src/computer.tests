@@ -43,7 +43,7 @@ test "later in the humming, a call still doesn't depend on hands that it can't s
   var rng = random.new(seed)
   deal = Deal.shuffled(edit rng)
   var traded = copy deal
-  traded.cards.swap(13 * Int(trader), 13 * Int(trader.next()))
+  traded.cards.swap(trader.first_place(), trader.next().first_place())
   books = Books { us: stock_books.starter(), rivals: stock_books.rivals() }
   var first = Ride(deal, books, :you), first_rng = copy rng
   var second = Ride(traded, books, :you), second_rng = copy rng

@@ -57,7 +57,7 @@ fn any_deal_for(view: View) -> Deal {
     _ = rest.remove(rest.find(card) else panic("a hand is from the deck"))
   }
 
-  at = Int(view.auction.turn) * hand_size
+  at = view.auction.turn.first_place()
   Deal { cards: rest[..at] + view.hand + rest[at..] }
 }
 
@@ -124,7 +124,7 @@ fn Guess.new(take deal: Deal, hands: [Hidden], edit rng: random.Rng) -> Guess {
   var loose = hands.flat_map(hand => copy deal.hand(hand.seat))
   rng.shuffle(edit loose)
   for at, card in loose {
-    deal.cards[Int(hands[at / hand_size].seat) * hand_size + at % hand_size] = card
+    deal.cards[hands[at / hand_size].seat.first_place() + at % hand_size] = card
   }
 
   distances = hands.map(hand => hand.distance_in(deal))
@@ -137,8 +137,8 @@ fn Guess.distance(self) -> Int { @distances.sum() }
 fn Guess.try_swap(edit self, hands: [Hidden], limit: Int, edit rng: random.Rng) {
   first = rng.below(hands.size)
   second = (first + 1 + rng.below(hands.size - 1)) % hands.size
-  from = Int(hands[first].seat) * hand_size + rng.below(hand_size)
-  to = Int(hands[second].seat) * hand_size + rng.below(hand_size)
+  from = hands[first].seat.first_place() + rng.below(hand_size)
+  to = hands[second].seat.first_place() + rng.below(hand_size)
   @deal.cards.swap(from, to)
 
   untouched = @distance() - @distances[first] - @distances[second]
