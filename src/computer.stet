@@ -2,7 +2,7 @@
 import random
 import ./auction { Bid, Call, Hum, rung }
 import ./cards { Deal, Tune }
-import ./inference
+import ./guessing/inference
 import ./message { is_true_of }
 import ./ride { Ride, View, is_after, questions_reach_the_partner }
 import ./score

@@ -2,7 +2,7 @@
 import random
 import ./auction { Hum }
 import ./cards { Card, Deal, Seat, Tune }
-import ./inference
+import ./guessing/inference
 import ./ride { View }
 import ./verses
 

@@ -1,10 +1,10 @@
-import ./book
-import ./cards { Card, Tune, held }
-import ./helpers { hum, make_calls, sorted_ride }
-import ./odds
-import ./plain_rules { without }
-import ./promise { Promise }
-import ./ride { Books, Ride }
+import ../book
+import ../cards { Card, Tune, held }
+import ../helpers { hum, make_calls, sorted_ride }
+import ../odds
+import ../plain_rules { without }
+import ../promise { Promise }
+import ../ride { Books, Ride }
 
 fn keeps(deal: Deal, seat: Seat, promised: Str) -> Bool {
   promise.parse(promised).is_kept_by(deal.hand(seat), :anvil)

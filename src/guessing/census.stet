@@ -3,7 +3,7 @@
 // Cards that the hums don't tell apart are of one sort, and a hand's shape is how many it has of
 // each sort. The hidden hands are filled in turn, and each tries every shape that's left for it.
 import random
-import ./cards { Card, Deal, hand_size, kinds }
+import ../cards { Card, Deal, hand_size, kinds }
 import ./hidden { Hidden }
 
 // A number for each of `kinds`. A sort is counted under the first kind that's in it.
@@ -13,7 +13,7 @@ type TooManyShapes {}
 
 // Deals the hidden cards of `start` again, with each deal that fits as likely as any other. Returns
 // none if no deal fits, or if there are more than `most_shapes` to try.
-pub fn draw(
+internal fn draw(
   start: Deal,
   hands: [Hidden],
   count: Size,

@@ -1,7 +1,7 @@
-import ./cards { Seat, held }
-import ./message { Message }
-import ./meaning
-import ./stock_books
+import ../cards { Seat, held }
+import ../message { Message }
+import ../meaning
+import ../stock_books
 
 fn promising(seat: Seat, promised: Str) -> Hidden {
   Hidden { seat, heard: [:by_the_book(meaning.parse(promised), :anvil)] }
