@@ -1,6 +1,8 @@
 import ./book { Book, Line }
 import ./cards { Card, Part, Seat }
 import ./helpers { echo_line, hum, make_calls, sorted_ride }
+import ./guessing/distance
+import ./message { Message }
 import ./ride { Books }
 import ./stock_books
 
@@ -65,14 +67,13 @@ test "under any book, the humming ends and every promise is kept" (
   var ride = Ride(Deal.shuffled(edit rng), Books { us: ours, rivals: Book() }, opener)
   finish(edit ride, edit rng)
   for bid in ride.auction.bids.filter(bid => bid.seat.pair == :us) {
-    if bid.step is some(step) {
-      expect step.distance(ride.deal.hand(bid.seat)) == 0
-      continue
+    said: Message = if bid.step is some(step) {
+      :step(step)
+    } else {
+      :by_the_book(ours.meaning(bid.hum, bid.answering), bid.hum.tune)
     }
 
-    expect ours.meaning(bid.hum, bid.answering).promise
-        .distance(ride.deal.hand(bid.seat), bid.hum.tune)
-      == 0
+    expect distance.from_message(said, ride.deal.hand(bid.seat)) == 0
   }
 }
 

@@ -24,22 +24,6 @@ pub spec fn is_true_of(message: Message, hand: [Card]) -> Bool {
   }
 }
 
-// About how many cards the hand is from keeping what the hum promises.
-pub fn Message.distance(self, hand: [Card]) -> Int {
-  match self {
-    :by_the_book(meant, tune) => meant.promise.distance(hand, tune)
-    :step(answer) => answer.distance(hand)
-  }
-}
-
-// If this is false, a hand can exchange one of these cards for the other, and the hum is as true.
-pub fn Message.tells_apart(self, one: Card, other: Card) -> Bool {
-  match self {
-    :by_the_book(meant, tune) => meant.promise.tells_apart(one, other, tune)
-    :step(answer) => answer.tells_apart(one, other)
-  }
-}
-
 // A step never asks.
 pub fn Message.question(self) -> Question? {
   if self is :by_the_book(meant, _) { meant.question } else { none }

@@ -54,13 +54,8 @@ fn Group.has(self, card: Card, hummed: Tune) -> Bool {
   }
 }
 
-fn Clause.counts(self, card: Card, hummed: Tune) -> Bool {
+pub fn Clause.counts(self, card: Card, hummed: Tune) -> Bool {
   @groups.any(group => group.has(card, hummed))
-}
-
-// Whether any clause counts one of these cards and not the other.
-pub fn Promise.tells_apart(self, one: Card, other: Card, hummed: Tune) -> Bool {
-  @ways.any(way => way.any(clause => clause.counts(one, hummed) != clause.counts(other, hummed)))
 }
 
 pub fn Promise.is_kept_by(self, hand: [Card], hummed: Tune) -> Bool {
@@ -69,77 +64,6 @@ pub fn Promise.is_kept_by(self, hand: [Card], hummed: Tune) -> Bool {
   @ways.any(way => way.all(clause => {
     clause.low <= hand.count(card => clause.counts(card, hummed)) <= clause.high
   }))
-}
-
-// About how many cards the hand is from keeping the promise. It's 0 if the hand keeps it.
-pub fn Promise.distance(self, hand: [Card], hummed: Tune) -> Int {
-  var least = Int.max_value()
-  for way in @ways {
-    least = min(least, way.sum(clause => clause.distance(hand, hummed)))
-  }
-
-  least
-}
-
-fn Clause.distance(self, hand: [Card], hummed: Tune) -> Int {
-  count = hand.count(card => @counts(card, hummed))
-  max(@low - count, 0) + max(count - @high, 0)
-}
-
-// A hand as it would be with `count` of the cards that the clause counts.
-pub type Recount { clause: read Clause, count: Int }
-
-// About how many cards the hand is from breaking the promise, by recounts that `helps` accepts.
-// It's 0 if the hand breaks it.
-pub fn Promise.distance_from_breaking(
-  self,
-  hand: [Card],
-  hummed: Tune,
-  helps: fn(Recount) -> Bool,
-) -> Int {
-  var total = 0
-  for way in @ways {
-    if way.any(clause => clause.distance(hand, hummed) > 0) { continue }
-
-    // Breaking any one clause will do. If no single recount helps, it may take a whole new hand.
-    var least = cards.hand_size
-    for clause in way {
-      held = hand.count(card => clause.counts(card, hummed))
-      for count in 0..=cards.hand_size {
-        gap = (count - held).abs()
-        if gap < least
-            and not (clause.low <= count <= clause.high)
-            and helps(Recount { clause, count }) {
-          least = gap
-        }
-      }
-    }
-
-    total += least
-  }
-
-  total
-}
-
-// Whether the hand would then keep a way that counts those cards, if its other counts stayed.
-pub fn Promise.is_kept_through(self, recount: Recount, hand: [Card], hummed: Tune) -> Bool {
-  @ways.any(way => {
-    way.any(clause => recount.meets(clause, hummed) == true)
-      and way.all(clause => recount.meets(clause, hummed) else (clause.distance(hand, hummed) == 0))
-  })
-}
-
-pub fn Promise.is_ruled_out_by(self, recount: Recount, hummed: Tune) -> Bool {
-  @ways.all(way => way.any(clause => recount.meets(clause, hummed) == false))
-}
-
-// Returns none if that clause counts other cards.
-fn Recount.meets(self, other: Clause, hummed: Tune) -> Bool? {
-  if cards.kinds.any(card => other.counts(card, hummed) != @clause.counts(card, hummed)) {
-    return none
-  }
-
-  other.low <= @count <= other.high
 }
 
 // What it means for a hand not to contradict a promise.

@@ -48,14 +48,6 @@ test "any text is either read or refused" (text: Text) {
   _ = parse(text) catch _ { nothing }
 }
 
-test "a hand is no distance from a promise exactly when it keeps it" (
-  promise: Promise,
-  any_hand: List<Card>,
-  tune: Tune,
-) {
-  expect (promise.distance(any_hand, tune) == 0) == promise.is_kept_by(any_hand, tune)
-}
-
 // The sorts as a reader may take them, who lends a tune to the parts that follow it, and a part to
 // the tunes that come before it.
 fn as_misread(sorts: [Group]) -> List<Group> {
