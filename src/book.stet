@@ -2,7 +2,7 @@
 import ./auction { Hum, Level }
 import ./cards { Tune }
 import ./meaning { Meaning }
-import ./promise { Unreadable }
+import ./unreadable { Unreadable }
 
 // One hum, or with no tune, all four at a level.
 pub data Hums { verses: Level, tune: Tune? }

@@ -2,7 +2,7 @@
 import printf
 import ./auction { Call, Hum }
 import ./book { Line, Occasion }
-import ./promise { Unreadable }
+import ./unreadable { Unreadable }
 
 pub type Command =
   | blank

@@ -1,7 +1,8 @@
 // What a line of a book says of a hum, such as "4+ this ask 0-2 this; 3 this".
 import ./cards { Tune }
-import ./promise { Promise, Unreadable }
+import ./promise { Promise }
 import ./question { Question }
+import ./unreadable { Unreadable }
 
 pub data Meaning { promise: Promise, question: Question? = none }
 

@@ -1,7 +1,8 @@
 // What a hum can ask of the partner's hand, such as "0-2 this; 3 this; 4 this".
 import ./cards { Card, Tune }
-import ./promise { Promise, Unreadable }
+import ./promise { Promise }
 import ./step { Step }
+import ./unreadable { Unreadable }
 
 const most_answers = 4
 
