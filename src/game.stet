@@ -8,12 +8,11 @@ import ./computer
 import ./guide
 import ./odds
 import ./rehearsal
-import ./ride { Books, Ride, Song, View }
+import ./ride { Books, Ride, Song }
 import ./screens
 import ./stock_books
 
 const days = ["Monday", "Tuesday", "Wednesday", "Thursday", "Friday", "Saturday"]
-const hums_in_a_prompt = 5
 
 // Every rehearsal has the same deals, so that two drafts of a book can be compared.
 const rehearsal_seed = -1
@@ -76,17 +75,7 @@ fn Game.day(self) -> Str { days[@rides_done % days.size] }
 // What the game is waiting for.
 pub fn Game.prompt(self) -> Text {
   cage = @cage else return "\n{@day()}, at the pit bottom. Change your book, or type ride."
-  view = cage.ride.view()
-  "Your turn: {what_to_do(view)}.\n{screens.fitting_hums(view, hums_in_a_prompt)}"
-}
-
-fn what_to_do(view: View) -> Text {
-  if view.turn() is :asked(asked) and view.right_step() is some(right) {
-    return "hum {right.code()} to answer Gwen, who asks {asked.question.text(asked.tune)}"
-  }
-
-  above = if view.auction.top() is some(top) { " above {top.hum.code()}" } else { "" }
-  "hum{above}, or pass"
+  screens.your_turn(cage.ride.view())
 }
 
 pub fn Game.respond(edit self, typed: Command) -> Text {
@@ -199,7 +188,7 @@ fn Game.at_pit_bottom(edit self, typed: Command) -> Text {
     :blank => @prompt()
     :rehearse => screens.report(rehearsal.rehearse(@books, @rehearsal_deals, rehearsal_seed))
     :change(change) => change_book(edit @books.us, change)
-    else => "The cards haven't been dealt yet. Type ride."
+    else => screens.not_dealt_yet
   }
 }
 
@@ -249,40 +238,22 @@ fn Game.in_cage(edit self, typed: Command) -> Text {
     :call(call) => {
       cage.ride.call(call) catch e {
         return match e {
-          auction.Refusal(refusal) => explain(refusal)
-          ride.Contradiction(broken) => explain_contradiction(cage.ride, broken.hum)
-          ride.Unanswered(ducked) => insist_on(ducked.right_step)
+          auction.Refusal(refusal) => screens.explain(refusal)
+          ride.Contradiction(broken) => screens.explain_contradiction(cage.ride.view(), broken.hum)
+          ride.Unanswered(ducked) => screens.insist_on(ducked.right_step)
         }
       }
 
       @carry_on(screens.call(cage.ride, :you, call), cage)
     }
     :bluff(call) => {
-      cage.ride.bluff(call) catch refusal { return explain(refusal) }
+      cage.ride.bluff(call) catch refusal { return screens.explain(refusal) }
       @carry_on(screens.call(cage.ride, :you, call), cage)
     }
-    :change(_) =>
-      "The books were published when the cage left. You can write again after this ride."
-    :rehearse => "There's no room to rehearse in the cage. Try after this ride."
+    :change(_) => screens.too_late_to_write
+    :rehearse => screens.too_late_to_rehearse
     else => @prompt()
   }
-}
-
-fn explain(refusal: auction.Refusal) -> Text {
-  match refusal {
-    :too_low(top) => "That's too low. A hum has to be above {top.title()}."
-    :over => panic("a ride ends as soon as its humming does")
-  }
-}
-
-fn explain_contradiction(current: Ride, hum: auction.Hum) -> Text {
-  "{hum.code()} promises {current.view().message(hum).describe()}, which you don't hold. "
-    + "To hum it anyway, type bluff {hum.code()}."
-}
-
-fn insist_on(right_step: auction.Hum) -> Text {
-  "Gwen has asked, and your answer is {right_step.code()}. "
-    + "To duck that, type bluff pass, or bluff and a hum that's high enough."
 }
 
 fn Game.start_ride(edit self) -> Text {

@@ -1,10 +1,19 @@
 // What the player is shown of rides and rehearsals.
-import ./auction { Call }
+import ./auction { Call, Hum, Refusal }
 import ./cards { Card, Deal, Part, Seat, Tune, held }
 import ./lyrics
 import ./rehearsal { Record, Report, Tally }
 import ./ride { Lapse, Ride, Song, View }
 import ./verses
+
+const hums_in_a_prompt = 5
+
+// The refusals of a command that's typed in the wrong place.
+pub const not_dealt_yet = "The cards haven't been dealt yet. Type ride."
+pub const too_late_to_rehearse = "There's no room to rehearse in the cage. Try after this ride."
+
+pub const too_late_to_write =
+  "The books were published when the cage left. You can write again after this ride."
 
 pub fn hand(holding: [Card]) -> Text {
   var text = "  Your hand  openings  middles  closes  in all\n"
@@ -37,10 +46,24 @@ fn call_line(ride: Ride, seat: Seat, made: Call) -> Text {
   "{name} {bid.hum.title().pad_end(9)} {said.verb()}s {said.describe()}"
 }
 
+// The prompt in the cage.
+pub fn your_turn(view: View) -> Text {
+  "Your turn: {what_to_do(view)}.\n{fitting_hums(view, hums_in_a_prompt)}"
+}
+
+fn what_to_do(view: View) -> Text {
+  if view.turn() is :asked(asked) and view.right_step() is some(right) {
+    return "hum {right.code()} to answer Gwen, who asks {asked.question.text(asked.tune)}"
+  }
+
+  above = if view.auction.top() is some(top) { " above {top.hum.code()}" } else { "" }
+  "hum{above}, or pass"
+}
+
 // The lowest hums that can be made without a bluff.
 pub fn fitting_hums(view: View, most: Size) -> Text {
   // Each hum that's offered would be accepted.
-  claim before auction.Hum.code(offered) { view.allows(:hum(offered)) }
+  claim before Hum.code(offered) { view.allows(:hum(offered)) }
 
   fitting = view.auction.open_hums().filter(hum => view.allows(:hum(hum)))
   if fitting.is_empty() { return "    No hum that's left fits your hand." }
@@ -58,6 +81,23 @@ pub fn fitting_hums(view: View, most: Size) -> Text {
   }
 
   lines.join("\n")
+}
+
+pub fn explain(refusal: Refusal) -> Text {
+  match refusal {
+    :too_low(top) => "That's too low. A hum has to be above {top.title()}."
+    :over => panic("a ride ends as soon as its humming does")
+  }
+}
+
+pub fn explain_contradiction(view: View, hum: Hum) -> Text {
+  "{hum.code()} promises {view.message(hum).describe()}, which you don't hold. "
+    + "To hum it anyway, type bluff {hum.code()}."
+}
+
+pub fn insist_on(right_step: Hum) -> Text {
+  "Gwen has asked, and your answer is {right_step.code()}. "
+    + "To duck that, type bluff pass, or bluff and a hum that's high enough."
 }
 
 pub fn surface(ride: Ride) -> Text {
