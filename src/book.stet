@@ -173,29 +173,6 @@ pub fn Line.text_in_place_of(self, replaced: [Line]) -> Text {
 
 pub fn limit_text(limit: Hum) -> Text { "limit {limit.code()}" }
 
-// The limit and then each meaning, as the player would type them.
-pub fn Book.entries(self) -> List<Text> {
-  var entries = @lines.map(line => line.text())
-  if @limit is some(limit) { entries.insert(0, limit_text(limit)) }
-  entries
-}
-
-// Writes the book as `parse` reads it.
-pub fn Book.text(self) -> Text { @entries().map(entry => "  {entry}").join("\n") }
-
-pub fn parse(text: Str) -> Book {
-  var book = Book()
-  for line in text.lines() {
-    if line.trim().strip_prefix("limit ") is some(hum) {
-      book.limit = parse_limit(hum)
-    } else {
-      _ = book.define(parse_line(line))
-    }
-  }
-
-  book
-}
-
 // Reads what follows the word "limit".
 pub fn parse_limit(text: Str) -> Hum {
   auction.parse_hum(text) else fail Unreadable {

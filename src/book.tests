@@ -1,3 +1,5 @@
+import ./helpers { book_of }
+
 const sample = """
   2* = 1 this
   open 2* = 2 this
@@ -12,7 +14,7 @@ fn means(book: Book, hum: Str, answering: Str = "") -> Text {
 }
 
 test "each cue picks out its own occasions, and the later line wins" {
-  book = parse(sample)
+  book = book_of(sample)
   expect means(book, "1A") == "nothing"
   expect means(book, "2B", "1C") == "1 this"
   expect means(book, "2C") == "2 this"
@@ -24,7 +26,7 @@ test "each cue picks out its own occasions, and the later line wins" {
 }
 
 test "a wider line replaces the lines that it covers" {
-  var book = parse(sample)
+  var book = book_of(sample)
   replaced = book.define(parse_line("reply 2* = 0 echoes"))
   expect replaced.map(line => line.occasion.text())
     == ["reply 2C", "raise 2*", "after 1* 2D", "after 1A 2B"]
@@ -32,7 +34,7 @@ test "a wider line replaces the lines that it covers" {
 }
 
 test "forgetting a line uncovers the one beneath it" {
-  var book = parse(sample)
+  var book = book_of(sample)
   expect book.forget(parse_occasion("OPEN 2*"))
   expect not book.forget(parse_occasion("open 2*"))
   expect means(book, "2C") == "1 this"
@@ -43,21 +45,14 @@ test "a line that can't be read is refused" {
   expect parse_line(line) fails Unreadable { .. }
 }
 
-test "a book reads back as it was written" (lines: List<Line>, limit: Hum?) {
-  var book = Book()
-  book.limit = limit
-  for line in lines { _ = book.define(line) }
-  expect parse(book.text()) == book
-}
-
 test "a raise line replaces a line for after a hum in the same tune" {
-  var book = parse("after 1B 2B = 6+ this")
+  var book = book_of("after 1B 2B = 6+ this")
   expect book.define(parse_line("raise 2* = 2+ this")) == [parse_line("after 1B 2B = 6+ this")]
-  expect book.text() == "  raise 2* = 2+ this"
+  expect book.lines == [parse_line("raise 2* = 2+ this")] and book.limit is none
 }
 
 test "a raise to two always comes after a one, so a line for that replaces it" {
-  var book = parse("raise 2* = 3+ this")
+  var book = book_of("raise 2* = 3+ this")
   expect book.define(parse_line("after 1* 2* = 1 echo")) == [parse_line("raise 2* = 3+ this")]
 }
 

@@ -2,15 +2,11 @@
 import file_changes { Snapshot }
 import io
 import printf
-import ./book { Book, Line }
+import ./book { Book }
+import ./book_text
 import ./command { Command }
 import ./game { Game }
 import ./stock_books
-
-const only_entries = "A book holds only meanings and a limit, as in: open 1* = 4+ this"
-
-// `number` counts from 1, and includes blank lines.
-pub data BadLine { number: Int, reason: Text }
 
 pub type BookFile {
   path: Path,
@@ -34,7 +30,7 @@ pub fn BookFile.respond(edit self, edit playing: Game, typed: Command) -> Text {
   claim playing.book() == (old playing).book()
     or @last_save_failed
     or any Snapshot.replace_if_unchanged(_, path, saved, _) returned _ {
-      path.bytes == @path.bytes and saved == contents(playing.book()).bytes
+      path.bytes == @path.bytes and saved == book_text.for_file(playing.book()).bytes
     }
 
   // A failure is remembered until a save succeeds.
@@ -46,7 +42,7 @@ pub fn BookFile.respond(edit self, edit playing: Game, typed: Command) -> Text {
   answer = playing.respond(typed)
   if not is_change { return answer }
 
-  @save(contents(playing.book()).bytes) catch e {
+  @save(book_text.for_file(playing.book()).bytes) catch e {
     @last_save_failed = true
     return "{answer}\nYour book wasn't saved ({reason(e)}). The next change will try again."
   }
@@ -101,8 +97,6 @@ fn read_again(path: Path) -> Snapshot {
   file_changes.snapshot(path)
 }
 
-fn contents(kept: Book) -> Text { kept.entries().map(entry => "{entry}\n").join("") }
-
 // There's a report for each line of the file that took out earlier meanings.
 pub data Loaded { file: BookFile, book: Book, reports: List<Text> = [] }
 
@@ -115,51 +109,16 @@ pub fn load(path: Path) -> Loaded {
     io.read returned _ or io.read failed io.Error { reason: :missing, .. }
   }
 
-  claim if succeeds { parse never failed }
+  claim if succeeds { book_text.parse never failed }
 
   bytes = io.read(path) catch io.Error { reason: :missing, .. } {
     return Loaded { file: BookFile { path }, book: stock_books.starter() }
   }
 
-  parsed = parse(bytes.utf8_lossy())
+  parsed = book_text.parse(bytes.utf8_lossy())
   reports = parsed.replacements.map(its => {
     "{shown(path)}, line {its.number}: {its.line.text_in_place_of(its.replaced)}"
   })
 
   Loaded { file: BookFile { path, own_contents: [bytes] }, book: parsed.book, reports }
-}
-
-data Replacement { number: Int, line: Line, replaced: List<Line> }
-data Parsed { book: Book, replacements: List<Replacement> }
-
-// Takes each line as if it were typed into an empty book.
-fn parse(text: Str) -> Parsed {
-  var kept = Book(), replacements = List<Replacement>()
-  for at, line in text.lines() {
-    typed = command.parse(line) catch unreadable {
-      fail BadLine {
-        number: at + 1,
-        reason: if looks_like_entry(line) { unreadable.message } else { only_entries },
-      }
-    }
-
-    match typed {
-      :change(:define(meaning)) => {
-        replaced = kept.define(meaning)
-        if not replaced.is_empty() {
-          replacements.push(Replacement { number: at + 1, line: meaning, replaced })
-        }
-      }
-      :change(:limit(hum)) => kept.limit = hum
-      :blank => {}
-      :change(:clear) if kept.lines.is_empty() => {}  // `quit` prints one before the meanings.
-      else => fail BadLine { number: at + 1, reason: only_entries }
-    }
-  }
-
-  Parsed { book: kept, replacements }
-}
-
-fn looks_like_entry(line: Str) -> Bool {
-  line.has('=') or line.lower_ascii().words().first() == "limit"
 }

@@ -28,9 +28,10 @@ pub fn parse(text: Str) -> Command {
   // An error may quote the line, so it mustn't be able to steer the terminal.
   line = printf.replace_control_chars(text.replace("\t", " "))
   if auction.parse_hum(line.trim()) is some(hum) { return :call(:hum(hum)) }
-  if line.has('=') { return :change(:define(book.parse_line(line))) }
+  if is_meaning(line) { return :change(:define(book.parse_line(line))) }
   words = line.lower_ascii().words().map(word => "{word}")
   rest = words.last_items(max(words.size - 1, 0)).join(" ")
+  if is_limit(line) { return :change(:limit(book.parse_limit(rest))) }
   match words {
     [] => :blank
     ["help" | "?"] => :help
@@ -48,13 +49,21 @@ pub fn parse(text: Str) -> Command {
     ["book"] => :book
     ["rivals"] => :rivals
     ["rehearse"] => :rehearse
-    ["limit", ..] => :change(:limit(book.parse_limit(rest)))
     ["forget", "limit"] => :change(:forget_limit)
     ["forget", ..] => :change(:forget(book.parse_occasion(rest)))
     ["clear"] => :change(:clear)
     ["starter"] => :change(:starter)
     else => fail Unreadable { message: "I didn't catch that. Type help for the commands." }
   }
+}
+
+// Whether the line is meant as an entry in a book, even if it can't be read.
+pub fn is_entry(line: Str) -> Bool { is_meaning(line) or is_limit(line) }
+
+fn is_meaning(line: Str) -> Bool { line.has('=') }
+
+fn is_limit(line: Str) -> Bool {
+  line.words().first() is some(word) and word.equals_no_case_ascii("limit")
 }
 
 fn parse_hum(text: Str) -> Hum {

@@ -1,6 +1,6 @@
 import ./book { Book, Line }
 import ./cards { Card, Part, Seat }
-import ./helpers { echo_line, hum, make_calls, sorted_ride }
+import ./helpers { book_of, echo_line, hum, make_calls, sorted_ride }
 import ./guessing/distance
 import ./message { Message }
 import ./ride { Books }
@@ -31,7 +31,7 @@ test "a computer's call doesn't depend on hands that it can't see" (seed: Int) {
   var rng = random.new(seed)
   deal = Deal.shuffled(edit rng)
   other = Deal { cards: deal.cards[..39].reversed() + deal.hand(:mair) }
-  books = Books { us: Book(), rivals: book.parse("1* = 4+ this") }
+  books = Books { us: Book(), rivals: book_of("1* = 4+ this") }
   var first = Ride(deal, books, :mair), first_rng = random.new(seed)
   var second = Ride(other, books, :mair), second_rng = random.new(seed)
   expect take_turn(edit first, edit first_rng) == take_turn(edit second, edit second_rng)
@@ -138,7 +138,7 @@ test "a hum that asks is weighed by each deal's step, for the song that stands a
 test "a computer asks with a hum that promises nothing, which it wouldn't make otherwise" {
   (line, is_hummed) = each((echo_line, true), ("open 1A = nothing", false))
   var rng = random.new(1)
-  books = Books { us: book.parse(line), rivals: Book() }
+  books = Books { us: book_of(line), rivals: Book() }
   deals = List.filled_by(10, _ => Deal.shuffled(edit rng))
   calls = deals.map(deal => choose(Ride(deal, books, :gwen).view(), edit rng))
   expect calls.has(:hum(hum("1A"))) == is_hummed

@@ -2,6 +2,7 @@
 import random
 import ./auction
 import ./book { Book }
+import ./book_text
 import ./cards { Deal, Pair, Seat }
 import ./command { Change, Command }
 import ./computer
@@ -149,8 +150,8 @@ pub fn Game.respond(edit self, typed: Command) -> Text {
     :help => guide.help
     :rules => guide.rules()
     :meanings => guide.meanings
-    :book => listing("Your book", @books.us)
-    :rivals => listing("Idris and Mair's book", @books.rivals)
+    :book => book_text.listing("Your book", @books.us)
+    :rivals => book_text.listing("Idris and Mair's book", @books.rivals)
     :quit => @farewell()
     else => if @cage is none { @at_pit_bottom(typed) } else { @in_cage(typed) }
   }
@@ -165,20 +166,13 @@ fn moves_on(current: Ride, typed: Command) -> Bool {
   }
 }
 
-fn listing(title: Str, shown: Book) -> Text {
-  if shown == Book() { return "{title} is empty, so no hum promises anything." }
-  "{title} (a later line wins over an earlier one):\n{shown.text()}"
-}
-
 fn Game.farewell(self) -> Text {
   if @books.us == stock_books.starter() { "Good night." } else { @farewell_with_book() }
 }
 
 pub fn Game.farewell_with_book(self) -> Text {
-  "To use your book again, paste these lines in next time:\n{lines_to_paste(@books.us)}\nGood night."
+  "To use your book again, paste these lines in next time:\n{book_text.to_paste(@books.us)}\nGood night."
 }
-
-fn lines_to_paste(shown: Book) -> Text { "  clear\n{shown.text()}".trim_end() }
 
 fn Game.at_pit_bottom(edit self, typed: Command) -> Text {
   proved require @cage is none
@@ -218,7 +212,7 @@ fn change_book(edit ours: Book, change: Change) -> Text {
     }
     :starter => {
       gone = replace(edit ours, stock_books.starter())
-      listing("Back to the first book", ours) + way_back_to(gone)
+      book_text.listing("Back to the first book", ours) + way_back_to(gone)
     }
   }
 }
@@ -226,7 +220,7 @@ fn change_book(edit ours: Book, change: Change) -> Text {
 // Ends a reply with the book that has gone, unless one command would bring that back.
 fn way_back_to(gone: Book) -> Text {
   if gone == Book() or gone == stock_books.starter() { return "" }
-  "\nTo get your book back, paste these lines in:\n{lines_to_paste(gone)}"
+  "\nTo get your book back, paste these lines in:\n{book_text.to_paste(gone)}"
 }
 
 fn Game.in_cage(edit self, typed: Command) -> Text {

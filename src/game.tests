@@ -1,4 +1,4 @@
-import ./helpers { echo_line, make_calls, sorted_ride }
+import ./helpers { book_of, echo_line, make_calls, sorted_ride }
 import ./verses
 
 fn say(edit game: Game, line: Str) -> Text { game.respond(command.parse(line)) }
@@ -133,7 +133,7 @@ test "if all four pass, nobody scores and the ride still counts" {
 
 // A game in which Mair has opened 4B, which promises nothing, and it's the player's turn.
 fn after_mair_opens(deal: Deal, ours: Str = "") -> Game {
-  books = Books { us: book.parse(ours), rivals: Book() }
+  books = Books { us: book_of(ours), rivals: Book() }
   var current = Ride(deal, books, :mair)
   make_calls(edit current, "4B")
   Game { seed: 1, books, cage: Cage { ride: current, rng: random.new(1) } }
@@ -157,8 +157,8 @@ test "hand, hums and think go by the player's own cards" {
 
 test "book and rivals each show their own pair's meanings" {
   var game = Game(1)
-  expect say(edit game, "book").ends_with(":\n{stock_books.starter().text()}")
-  expect say(edit game, "rivals").ends_with(":\n{stock_books.rivals().text()}")
+  expect say(edit game, "book").ends_with(":\n{book_text.indented(stock_books.starter())}")
+  expect say(edit game, "rivals").ends_with(":\n{book_text.indented(stock_books.rivals())}")
 }
 
 test "a rehearsal is the same whatever the seed or the day, and follows the book" {
@@ -278,7 +278,7 @@ test "a question lapses if there's no room for its unwritten answer" {
 
 // Gwen has asked with 2A, and Mair has hummed 2C. The player has two echoes and no Anvils.
 fn asked_by_gwen(other_line: Str = "4A = 6+ this") -> Game {
-  ours = book.parse("2A = nothing ask 0 echoes; 1 echo\n3B = nothing ask 4+ Bell\n{other_line}")
+  ours = book_of("2A = nothing ask 0 echoes; 1 echo\n3B = nothing ask 4+ Bell\n{other_line}")
   books = Books { us: ours, rivals: Book() }
   deal = Deal { cards: cards.deck[37..] + cards.deck[..37] }
   var current = Ride(deal, books, :gwen)
@@ -363,7 +363,8 @@ test "a new limit replaces the old one, and is listed before the meanings" {
   var game = Game(8)
   expect say(edit game, "limit 1A") == "Written: limit 1A"
   expect say(edit game, "LIMIT 4 bell") == "Written: limit 4B"
-  expect say(edit game, "book").ends_with(":\n  limit 4B\n{stock_books.starter().text()}")
+  expect say(edit game, "book")
+    .ends_with(":\n  limit 4B\n{book_text.indented(stock_books.starter())}")
   expect not say(edit game, "rivals").contains("limit")
 }
 

@@ -5,6 +5,7 @@ import io
 import system
 import ./book { Book }
 import ./book_file { BookFile }
+import ./book_text
 import ./command
 import ./game { Game }
 import ./guide
@@ -55,7 +56,7 @@ fn main() -> u8 {
     loaded = book_file.load(file.path()) catch e {
       return match e {
         io.Error(failure) => io.report(1, "humming: {failure}")
-        book_file.BadLine(bad) =>
+        book_text.BadLine(bad) =>
           io.report(1, "humming: {file}: line {bad.number}: {system.unquoted_line(bad.reason)}")
       }
     }

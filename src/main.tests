@@ -359,8 +359,13 @@ type Sitting { playing: HostProcess, model: Game, seen: Text?, is_unsaved: Bool 
 
 fn Sitting.new() -> Sitting {
   seen = read_file("my.book")
-  ours = if seen is some(text) { book.parse(text.trim()) } else { stock_books.starter() }
-  Sitting { playing: start_game(), model: Game(3, ours), seen }
+  var model = Game(3)
+  if seen is some(text) {
+    // The lines are typed in, so that the model doesn't share the reader that it checks.
+    for line in "clear\n{text}".lines() { _ = model.respond(command.parse(line)) }
+  }
+
+  Sitting { playing: start_game(), model, seen }
 }
 
 fn Sitting.check_change(edit self, line: Str) {

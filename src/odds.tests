@@ -1,5 +1,4 @@
-import ./helpers { make_calls, sorted_ride }
-import ./book
+import ./helpers { book_of, make_calls, sorted_ride }
 import ./ride { Books, Ride }
 import ./stock_books
 
@@ -22,7 +21,7 @@ test "the odds of the rivals' song come from the rivals' cards" {
 
 test "an unlikely way to keep a promise doesn't get the odds of a likely one" {
   var rng = random.stream(1, 0)
-  books = Books { us: book.parse("2* = 0-1 this or 7+ this"), rivals: stock_books.rivals() }
+  books = Books { us: book_of("2* = 0-1 this or 7+ this"), rivals: stock_books.rivals() }
   var ride = Ride(Deal.shuffled(edit rng), books, :you)
   make_calls(edit ride, "- 2A 2D 4D")
 

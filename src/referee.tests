@@ -7,7 +7,7 @@ import ./book { Book }
 import ./cards { Card, Part, Tune }
 import ./command
 import ./game { Game }
-import ./helpers { hum }
+import ./helpers { book_of, hum }
 import ./plain_rules { most_by_search, proper_verses, without }
 import ./promise { Promise }
 
@@ -60,7 +60,7 @@ fn hand_at_surface(surface: Str, miner: Str) -> List<Card> {
   hand + List.filled(number(cells[4]), Card.echo)
 }
 
-fn published(listing: Str) -> Book { book.parse(listing.lines()[1..].join("\n")) }
+fn published(listing: Str) -> Book { book_of(listing.lines()[1..].join("\n")) }
 
 // All that a ride printed, and the hums that the player had to bluff.
 data Transcript { shown: Text, bluffs: List<Hum> }

@@ -1,5 +1,6 @@
 import ./book
-import ./helpers { echo_line, make_calls, sorted_ride }
+import ./book_text
+import ./helpers { book_of, echo_line, make_calls, sorted_ride }
 import ./stock_books
 
 test "a book ties exactly with itself" {
@@ -10,7 +11,7 @@ test "a book ties exactly with itself" {
 }
 
 test "a book that allows no hum leads no song, and loses" {
-  gagged = book.parse([1, 2, 3, 4, 5, 6, 7, 8].map(level => "{level}* = 5+ echoes").join("\n"))
+  gagged = book_of([1, 2, 3, 4, 5, 6, 7, 8].map(level => "{level}* = 5+ echoes").join("\n"))
   report = rehearse(Books { us: gagged, rivals: stock_books.rivals() }, 30, 1)
   expect report.ours.led == 0 and report.theirs.made > 0
   expect report.margin < 0.0
@@ -57,7 +58,7 @@ test "a question counts for the line that gave its hum a meaning, and never for 
 test "a book's questions are counted from both sides of each deal, and the rivals' aren't" {
   // 1A is the only hum that one book allows, and the other allows none.
   gagged = [1, 2, 3, 4, 5, 6, 7, 8].map(level => "{level}* = 5+ echoes").join("\n")
-  (asking, silent) = (book.parse("{gagged}\n{echo_line}"), book.parse(gagged))
+  (asking, silent) = (book_of("{gagged}\n{echo_line}"), book_of(gagged))
   expect rehearse(Books { us: asking, rivals: silent }, 4, 1).questions
     == [Tally { line: book.parse_line(echo_line), answered: 8, lapsed: 0 }]
   expect rehearse(Books { us: silent, rivals: asking }, 4, 1).questions == []
@@ -65,13 +66,13 @@ test "a book's questions are counted from both sides of each deal, and the rival
 
 test "a limit binds both stand-ins who use its book, on either side of the deal" {
   // No hand can hum 1A, so any song that this book led would be above its limit.
-  limited = book.parse("limit 1A\n1A = 5+ echoes")
+  limited = book_of("limit 1A\n1A = 5+ echoes")
   report = rehearse(Books { us: limited, rivals: stock_books.rivals() }, 8, 1)
   expect report.ours.led == 0 and report.theirs.led == 16
 }
 
 test "stand-ins never ask a question whose steps are above their book's limit" {
-  limited = book.parse("limit 1A\n{stock_books.starter().text()}\n{echo_line}")
+  limited = book_of("limit 1A\n{book_text.indented(stock_books.starter())}\n{echo_line}")
   expect rehearse(Books { us: limited, rivals: stock_books.rivals() }, 8, 1).questions
     == [Tally { line: book.parse_line(echo_line), answered: 0, lapsed: 0 }]
 }

@@ -1,5 +1,6 @@
 // The books that the game comes with.
 import ./book { Book }
+import ./book_text
 
 // Easy to remember, and easy to improve on.
 const starter_lines = """
@@ -28,5 +29,5 @@ const neither_has_a_limit = starter().limit is none and rivals().limit is none
 claim neither_has_a_limit
 
 fn read_stock(lines: Str) -> Book {
-  book.parse(lines) catch _ { panic("a stock book is readable") }
+  book_text.parse(lines).book catch _ { panic("a stock book is readable") }
 }

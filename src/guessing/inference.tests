@@ -1,6 +1,6 @@
 import ../book
 import ../cards { Card, Tune, held }
-import ../helpers { hum, make_calls, sorted_ride }
+import ../helpers { book_of, hum, make_calls, sorted_ride }
 import ../odds
 import ../plain_rules { without }
 import ../promise { Promise }
@@ -108,7 +108,7 @@ test "whatever was promised, each way to keep it is imagined about as often as i
   deal = Deal.shuffled(edit rng)
   [idris, gwen, mair] = Seat.all[1..].map(seat => draw_promise(deal.hand(seat), edit rng))
     else panic("three hands are hidden")
-  books = Books { us: book.parse("2A = {gwen}"), rivals: book.parse("1A = {idris}\n3A = {mair}") }
+  books = Books { us: book_of("2A = {gwen}"), rivals: book_of("1A = {idris}\n3A = {mair}") }
   var ride = Ride(deal, books, :idris)
   make_calls(edit ride, "1A 2A 3A")
 
@@ -158,7 +158,7 @@ test "after any answer, imagined hands are about as likely as real ones" {
     List.filled_by(1 + rng.below(2), _ => draw_way(edit rng)).join(" or ")
   })
 
-  books = Books { us: book.parse("1A = nothing ask {answers.join("; ")}"), rivals: book.Book() }
+  books = Books { us: book_of("1A = nothing ask {answers.join("; ")}"), rivals: book.Book() }
   var ride = Ride(deal, books, :you)
   make_calls(edit ride, "1A -")
   ride.call(:hum(ride.view().right_step() else panic("Gwen was asked")))
@@ -234,7 +234,7 @@ test "however a rare answer is worded, think and the computers picture the hands
 
   rivals = without(deck[13..], fitting[0].0) else panic("Gwen's cards are hidden ones")
   deal = Deal { cards: deck[..13] + rivals[..13] + fitting[0].0 + rivals[13..] }
-  books = Books { us: book.parse("1A = nothing ask {answers.join("; ")}"), rivals: book.Book() }
+  books = Books { us: book_of("1A = nothing ask {answers.join("; ")}"), rivals: book.Book() }
   var ride = Ride(deal, books, :you)
   make_calls(edit ride, "1A - 2B -")
 
@@ -257,8 +257,8 @@ test "after an answer and both rivals' promises, think's deals are as likely as 
     (draw_promise(deal.hand(:idris), edit rng), draw_promise(deal.hand(:mair), edit rng))
   answers = List.filled_by(3, _ => draw_way(edit rng))
   books = Books {
-    us: book.parse("1A = nothing ask {answers.join("; ")}"),
-    rivals: book.parse("2A = {idris}\n4A = {mair}"),
+    us: book_of("1A = nothing ask {answers.join("; ")}"),
+    rivals: book_of("2A = {idris}\n4A = {mair}"),
   }
 
   var ride = Ride(deal, books, :you)

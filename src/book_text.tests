@@ -1,5 +1,8 @@
+import ./auction { Hum }
+import ./game { Game }
+
 test "a file's meanings are taken as if typed in order into an empty book" {
-  expect parse("1B = 5+ Bell\r\n \t\r\n2*\t= 5+ THIS\r\n1* = 4+ this").book.text()
+  expect indented(parse("1B = 5+ Bell\r\n \t\r\n2*\t= 5+ THIS\r\n1* = 4+ this").book)
     == "  2* = 5+ this\n  1* = 4+ this"
 }
 
@@ -17,12 +20,19 @@ test "a line that's no meaning isn't answered as a mistyped command" {
   }
 }
 
+test "a book reads back as it was written" (lines: List<Line>, limit: Hum?) {
+  var written = Book()
+  written.limit = limit
+  for line in lines { _ = written.define(line) }
+  expect parse(indented(written)).book == written
+}
+
 test "a book that's saved, listed or printed on quitting reads back the same" (
   changes: List<command.Change>,
 ) {
   var playing = Game(1)
   for change in changes { _ = playing.respond(:change(change)) }
-  expect parse(contents(playing.book())).book == playing.book()
+  expect parse(for_file(playing.book())).book == playing.book()
   for shown in [playing.respond(:book), playing.farewell_with_book()] {
     expect parse(shown.lines().filter(line => line.starts_with("  ")).join("\n")).book
       == playing.book()
@@ -36,7 +46,7 @@ test "a limit may be on any line, and the last one wins" {
     "limit 5B\nclear\n1* = 4+ this",
   )
 
-  expect contents(parse(text).book) == "limit 5B\n1* = 4+ this\n"
+  expect for_file(parse(text).book) == "limit 5B\n1* = 4+ this\n"
 }
 
 test "a bad limit is refused with its own reason, and a file can't forget one" {
