@@ -2,9 +2,10 @@
 import random
 import ./auction
 import ./book { Book }
+import ./book_edits
 import ./book_text
 import ./cards { Deal, Pair, Seat }
-import ./command { Change, Command }
+import ./command { Command }
 import ./computer
 import ./guide
 import ./odds
@@ -181,46 +182,9 @@ fn Game.at_pit_bottom(edit self, typed: Command) -> Text {
     :ride => @start_ride()
     :blank => @prompt()
     :rehearse => screens.report(rehearsal.rehearse(@books, @rehearsal_deals, rehearsal_seed))
-    :change(change) => change_book(edit @books.us, change)
+    :change(change) => book_edits.apply(edit @books.us, change)
     else => screens.not_dealt_yet
   }
-}
-
-fn change_book(edit ours: Book, change: Change) -> Text {
-  match change {
-    :define(line) => {
-      replaced = ours.define(line)
-      "Written: {line.text_in_place_of(replaced)}"
-    }
-    :forget(occasion) => if ours.forget(occasion) {
-      "Forgotten: {occasion.text()}"
-    } else {
-      "Your book has no line for {occasion.text()}. Type book to see it."
-    }
-    :limit(hum) => {
-      ours.limit = hum
-      "Written: {book.limit_text(hum)}"
-    }
-    :forget_limit => if ours.limit.take() is some(gone) {
-      "Forgotten: {book.limit_text(gone)}"
-    } else {
-      "Your book has no limit."
-    }
-    :clear => {
-      gone = replace(edit ours, Book())
-      "Your book is empty now." + way_back_to(gone)
-    }
-    :starter => {
-      gone = replace(edit ours, stock_books.starter())
-      book_text.listing("Back to the first book", ours) + way_back_to(gone)
-    }
-  }
-}
-
-// Ends a reply with the book that has gone, unless one command would bring that back.
-fn way_back_to(gone: Book) -> Text {
-  if gone == Book() or gone == stock_books.starter() { return "" }
-  "\nTo get your book back, paste these lines in:\n{book_text.to_paste(gone)}"
 }
 
 fn Game.in_cage(edit self, typed: Command) -> Text {

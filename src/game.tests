@@ -1,3 +1,4 @@
+import ./command { Change }
 import ./helpers { book_of, echo_line, make_calls, sorted_ride }
 import ./verses
 
