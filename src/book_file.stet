@@ -5,6 +5,7 @@ import printf
 import ./book { Book }
 import ./book_text
 import ./command { Command }
+import ./farewell { Keeping }
 import ./game { Game }
 import ./stock_books
 
@@ -37,7 +38,7 @@ pub fn BookFile.respond(edit self, edit playing: Game, typed: Command) -> Text {
   claim @last_save_failed
     == if BookFile.save called { not (BookFile.save returned _) } else { old @last_save_failed }
 
-  if typed is :quit { return @farewell(playing) }
+  if typed is :quit { return farewell.text(playing.book(), @keeping()) }
   is_change = playing.accepts_change(typed)
   answer = playing.respond(typed)
   if not is_change { return answer }
@@ -75,11 +76,10 @@ fn reason(failure: io.Error) -> Text {
   if failure.reason is :changed { "the file has changed outside this game" } else { "{failure}" }
 }
 
-fn BookFile.farewell(self, playing: Game) -> Text {
-  if @last_save_failed { return playing.farewell_with_book() }
-  kept = @own_contents.last() else return "Good night."
-  if not @is_known_to_hold(kept) { return playing.farewell_with_book() }
-  "Your book is kept in {shown(@path)}.\nGood night."
+fn BookFile.keeping(self) -> Keeping {
+  if @last_save_failed { return :not_in_file }
+  kept = @own_contents.last() else return :file_not_made
+  if @is_known_to_hold(kept) { :in_file(shown(@path)) } else { :not_in_file }
 }
 
 fn shown(path: Path) -> Text { printf.replace_control_chars(path.display()) }

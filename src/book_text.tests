@@ -1,4 +1,5 @@
 import ./auction { Hum }
+import ./farewell
 import ./game { Game }
 
 test "a file's meanings are taken as if typed in order into an empty book" {
@@ -33,7 +34,7 @@ test "a book that's saved, listed or printed on quitting reads back the same" (
   var playing = Game(1)
   for change in changes { _ = playing.respond(:change(change)) }
   expect parse(for_file(playing.book())).book == playing.book()
-  for shown in [playing.respond(:book), playing.farewell_with_book()] {
+  for shown in [playing.respond(:book), farewell.text(playing.book(), :not_in_file)] {
     expect parse(shown.lines().filter(line => line.starts_with("  ")).join("\n")).book
       == playing.book()
   }

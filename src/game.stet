@@ -7,6 +7,7 @@ import ./book_text
 import ./cards { Deal, Pair, Seat }
 import ./command { Command }
 import ./computer
+import ./farewell
 import ./guide
 import ./odds
 import ./rehearsal
@@ -153,7 +154,7 @@ pub fn Game.respond(edit self, typed: Command) -> Text {
     :meanings => guide.meanings
     :book => book_text.listing("Your book", @books.us)
     :rivals => book_text.listing("Idris and Mair's book", @books.rivals)
-    :quit => @farewell()
+    :quit => farewell.text(@books.us, :no_file)
     else => if @cage is none { @at_pit_bottom(typed) } else { @in_cage(typed) }
   }
 }
@@ -165,14 +166,6 @@ fn moves_on(current: Ride, typed: Command) -> Bool {
     :bluff(call) => current.auction.refusal(call) is none
     else => false
   }
-}
-
-fn Game.farewell(self) -> Text {
-  if @books.us == stock_books.starter() { "Good night." } else { @farewell_with_book() }
-}
-
-pub fn Game.farewell_with_book(self) -> Text {
-  "To use your book again, paste these lines in next time:\n{book_text.to_paste(@books.us)}\nGood night."
 }
 
 fn Game.at_pit_bottom(edit self, typed: Command) -> Text {
