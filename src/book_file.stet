@@ -97,8 +97,12 @@ fn read_again(path: Path) -> Snapshot {
   file_changes.snapshot(path)
 }
 
-// There's a report for each line of the file that took out earlier meanings.
-pub data Loaded { file: BookFile, book: Book, reports: List<Text> = [] }
+// What a game starts with. By default, that's the first book and no file.
+pub data Loaded {
+  book: Book = stock_books.starter(),
+  file: BookFile? = none,
+  reports: List<Text> = [],  // one for each line of the file that took out earlier meanings
+}
 
 // Until the file is made, the player has the first book.
 pub fn load(path: Path) -> Loaded {
@@ -112,7 +116,7 @@ pub fn load(path: Path) -> Loaded {
   claim if succeeds { book_text.parse never failed }
 
   bytes = io.read(path) catch io.Error { reason: :missing, .. } {
-    return Loaded { file: BookFile { path }, book: stock_books.starter() }
+    return Loaded { file: BookFile { path } }
   }
 
   parsed = book_text.parse(bytes.utf8_lossy())

@@ -3,13 +3,11 @@ import cli
 import file_changes { Snapshot }
 import io
 import system
-import ./book { Book }
-import ./book_file { BookFile }
+import ./book_file { BookFile, Loaded }
 import ./book_text
 import ./command
 import ./game { Game }
 import ./guide
-import ./stock_books
 
 // Humming in the Cage: a bidding game in which you write what your hums mean.
 data Options {
@@ -26,10 +24,10 @@ claim before Snapshot.replace_if_unchanged(_, path, _, _) {
 
 claim never uses files except [files.read, BookFile.respond]
 
-fn play(seed: Int, ours: Book, take file: BookFile?, reports: [Text]) {
-  var game = Game(seed, ours), input = io.stdin()
+fn play(seed: Int, take loaded: Loaded) {
+  var game = Game(seed, loaded.book), input = io.stdin()
   Console.print("{guide.welcome}\n(To get these deals again, use --seed {seed}.)")
-  for report in reports { Console.print(report) }
+  for report in loaded.reports { Console.print(report) }
   Console.print(game.prompt())
   loop {
     line = input.read_line() else "quit".bytes
@@ -38,7 +36,7 @@ fn play(seed: Int, ours: Book, take file: BookFile?, reports: [Text]) {
       continue
     }
 
-    answer = if edit file is some(kept) {
+    answer = if edit loaded.file is some(kept) {
       kept.respond(edit game, typed)
     } else {
       game.respond(typed)
@@ -51,22 +49,19 @@ fn play(seed: Int, ours: Book, take file: BookFile?, reports: [Text]) {
 
 fn main() -> u8 {
   options = cli.read<Options>("humming") catch e { return cli.report(e) }
-  var ours = stock_books.starter(), kept: BookFile? = none, reports = List<Text>()
-  if options.book is some(file) {
-    loaded = book_file.load(file.path()) catch e {
+  loaded = if options.book is some(file) {
+    book_file.load(file.path()) catch e {
       return match e {
         io.Error(failure) => io.report(1, "humming: {failure}")
         book_text.BadLine(bad) =>
           io.report(1, "humming: {file}: line {bad.number}: {system.unquoted_line(bad.reason)}")
       }
     }
-
-    ours = loaded.book
-    kept = loaded.file
-    reports = loaded.reports
+  } else {
+    Loaded {}
   }
 
   seed = options.seed else Random.below(1_000_000)
-  play(seed, ours, kept, reports) catch e { return io.report(1, "humming: {e}") }
+  play(seed, loaded) catch e { return io.report(1, "humming: {e}") }
   0
 }

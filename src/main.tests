@@ -4,6 +4,7 @@ import server/scenarios {
   remove_file, run_command, set_disk_fault, start_command, write_file,
 }
 import tasks
+import ./book { Book }
 import ./command { Change }
 
 // What the game prints after its welcome and first prompt.
