@@ -68,20 +68,20 @@ pub fn parse_hum(text: Str) -> Hum? {
 
 pub type Call = hum(Hum) | pass
 
-// A hum that was made. `answering` is the last hum that its maker's partner had made by then, and
-// `step` is there if the hum answers a question in that one.
-pub data Bid { seat: Seat, hum: Hum, answering: Hum?, step: Step? = none }
+// A hum that was made. `partners_hum` is the last hum that its maker's partner had made by then,
+// and `step` is there if the hum answers a question in that one.
+pub data Bid { seat: Seat, hum: Hum, partners_hum: Hum?, step: Step? = none }
 
 pub type Auction {
   pub readonly turn: Seat,
   pub readonly bids: List<Bid> = [],
   pub readonly passes: Size = 0,  // since the last hum
 }
-  // Every hum is higher than the one before, and so than the one that it answers.
+  // Every hum is higher than the one before, and so than the partner's.
   claim every at in 1..@bids.size { @bids[at].hum.is_above(@bids[at - 1].hum) }
   claim every bid in @bids { rung(bid.hum) <= top_rung(self) }
   claim every bid in @bids {
-    bid.answering is not some(partners) or bid.hum.is_above(partners)
+    bid.partners_hum is not some(partners) or bid.hum.is_above(partners)
   }
   // Since the top hum, the turn has moved on only by passes.
   claim if @bids.last() is some(top) { Int(@turn) == (Int(top.seat) + 1 + @passes) % 4 }
@@ -103,7 +103,7 @@ pub fn Auction.is_over(self) -> Bool {
 
 pub fn Auction.top(self) -> Bid? { @bids.last() }
 
-// The hum that whoever has the turn would be answering.
+// The last hum that was made by the partner of whoever has the turn.
 pub fn Auction.partners_hum(self) -> Hum? {
   claim result == last_hum_by(@bids, @turn.partner())
 
@@ -153,7 +153,8 @@ pub spec fn is_after(now: Auction, before: Auction, call: Call, step: Step?) -> 
     and if call is :hum(hum) {
       now.passes == 0
         and now.bids
-          == before.bids + [Bid { seat: before.turn, hum, answering: before.partners_hum(), step }]
+          == before.bids
+            + [Bid { seat: before.turn, hum, partners_hum: before.partners_hum(), step }]
     } else {
       now.passes == before.passes + 1 and now.bids == before.bids
     }
@@ -169,7 +170,7 @@ pub fn Auction.call(edit self, call: Call, step: Step? = none) {
 
   if @refusal(call) is some(reason) { fail reason }
   if call is :hum(hum) {
-    @bids.push(Bid { seat: @turn, hum, answering: @partners_hum(), step })
+    @bids.push(Bid { seat: @turn, hum, partners_hum: @partners_hum(), step })
     @passes = 0
   } else {
     @passes += 1

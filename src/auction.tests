@@ -30,7 +30,7 @@ test "three passes end the humming, or four if nobody has hummed" {
   expect after("1A - - - 2A") fails :over
 }
 
-test "a hum answers the partner's last one, whatever came between" {
+test "the partner's last hum is found, whatever came between" {
   expect after("1A 1B").partners_hum() == hum("1A")
   expect after("1A 1B 1C 1D - 2A").partners_hum() == hum("1A")
   expect after("1A 1B 1C").partners_hum() == hum("1B")

@@ -22,23 +22,23 @@ pub type Book {
 
 fn Hums.has(self, hum: Hum) -> Bool { hum.verses == @verses and (@tune else hum.tune) == hum.tune }
 
-// `answering` is the partner's last hum, if there is one.
-pub fn Occasion.applies(self, hum: Hum, answering: Hum?) -> Bool {
-  claim result == covers(self, hum, answering)
+// `partners_hum` is the partner's last hum, if there is one.
+pub fn Occasion.applies(self, hum: Hum, partners_hum: Hum?) -> Bool {
+  claim result == covers(self, hum, partners_hum)
 
   @hums.has(hum) and match @cue {
     :always => true
-    :open => answering is none
-    :reply => answering is not none
-    :raise => answering?.tune == hum.tune
-    :after(hums) => answering is some(partners) and hums.has(partners)
+    :open => partners_hum is none
+    :reply => partners_hum is not none
+    :raise => partners_hum?.tune == hum.tune
+    :after(hums) => partners_hum is some(partners) and hums.has(partners)
   }
 }
 
 // The cues, as the guide to meanings explains them.
-spec fn covers(occasion: Occasion, hum: Hum, answering: Hum?) -> Bool {
+spec fn covers(occasion: Occasion, hum: Hum, partners_hum: Hum?) -> Bool {
   if not names(occasion.hums, hum) { return false }
-  partners = answering else return occasion.cue is :always | :open
+  partners = partners_hum else return occasion.cue is :always | :open
   occasion.cue is :always | :reply
     or (occasion.cue is :raise and partners.tune == hum.tune)
     or (occasion.cue is :after(hums) and names(hums, partners))
@@ -48,9 +48,9 @@ spec fn names(hums: Hums, hum: Hum) -> Bool {
   hums.verses == hum.verses and (hums.tune is none or hums.tune == hum.tune)
 }
 
-// Hums rise, so none ever answers one that's as high.
-fn can_answer(hum: Hum, answering: Hum?) -> Bool {
-  answering is not some(partners) or hum.is_above(partners)
+// Hums rise, so none ever follows one that's as high.
+fn can_follow(hum: Hum, partners_hum: Hum?) -> Bool {
+  partners_hum is not some(partners) or hum.is_above(partners)
 }
 
 // Whether any of these hums is high enough to follow that cue.
@@ -66,9 +66,9 @@ fn can_arise(cue: Cue, hums: Hums) -> Bool {
 
 // In any ride, the wide occasion applies wherever the narrow one does.
 spec fn wholly_covers(wide: Occasion, narrow: Occasion) -> Bool {
-  every hum: Hum, answering: Hum? {
-    if can_answer(hum, answering) and covers(narrow, hum, answering) {
-      covers(wide, hum, answering)
+  every hum: Hum, partners_hum: Hum? {
+    if can_follow(hum, partners_hum) and covers(narrow, hum, partners_hum) {
+      covers(wide, hum, partners_hum)
     }
   }
 }
@@ -82,40 +82,41 @@ pub fn Occasion.includes(self, other: Occasion) -> Bool {
   })
 }
 
-fn Occasion.includes_at(self, other: Occasion, hum: Hum, answering: Hum?) -> Bool {
-  not (can_answer(hum, answering) and other.applies(hum, answering)) or @applies(hum, answering)
+fn Occasion.includes_at(self, other: Occasion, hum: Hum, partners_hum: Hum?) -> Bool {
+  not (can_follow(hum, partners_hum) and other.applies(hum, partners_hum))
+    or @applies(hum, partners_hum)
 }
 
 pub fn Book.new() -> Book { Book {} }
 
 // Where lines overlap, the later one wins.
-pub fn Book.line_for(self, hum: Hum, answering: Hum?) -> read Line? {
-  @lines.last_where(line => line.occasion.applies(hum, answering))
+pub fn Book.line_for(self, hum: Hum, partners_hum: Hum?) -> read Line? {
+  @lines.last_where(line => line.occasion.applies(hum, partners_hum))
 }
 
 // A hum that no line covers promises nothing.
-pub fn Book.meaning(self, hum: Hum, answering: Hum?) -> Meaning {
-  claim result == meaning_in(@lines, hum, answering)
+pub fn Book.meaning(self, hum: Hum, partners_hum: Hum?) -> Meaning {
+  claim result == meaning_in(@lines, hum, partners_hum)
 
-  @line_for(hum, answering)?.meaning else meaning.nothing
+  @line_for(hum, partners_hum)?.meaning else meaning.nothing
 }
 
-spec fn meaning_in(lines: [Line], hum: Hum, answering: Hum?) -> Meaning {
+spec fn meaning_in(lines: [Line], hum: Hum, partners_hum: Hum?) -> Meaning {
   last = lines.last() else return meaning.nothing
-  if last.occasion.applies(hum, answering) { return last.meaning }
-  meaning_in(lines[..lines.size - 1], hum, answering)
+  if last.occasion.applies(hum, partners_hum) { return last.meaning }
+  meaning_in(lines[..lines.size - 1], hum, partners_hum)
 }
 
 // Adds a line, and returns the earlier ones that it leaves with nothing to say.
 pub fn Book.define(edit self, line: Line) -> List<Line> {
   // The line takes effect wherever it applies, and no other meaning changes.
-  claim every hum: Hum, answering: Hum? {
-    if can_answer(hum, answering) {
-      meaning_in(@lines, hum, answering)
-        == if line.occasion.applies(hum, answering) {
+  claim every hum: Hum, partners_hum: Hum? {
+    if can_follow(hum, partners_hum) {
+      meaning_in(@lines, hum, partners_hum)
+        == if line.occasion.applies(hum, partners_hum) {
           line.meaning
         } else {
-          meaning_in(old @lines, hum, answering)
+          meaning_in(old @lines, hum, partners_hum)
         }
     }
   }

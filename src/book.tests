@@ -9,8 +9,9 @@ const sample = """
   after 1A 2B = 6 this
   """
 
-fn means(book: Book, hum: Str, answering: Str = "") -> Text {
-  book.meaning(auction.parse_hum(hum) else panic("not a hum"), auction.parse_hum(answering)).text()
+fn means(book: Book, hum: Str, partners_hum: Str = "") -> Text {
+  book.meaning(auction.parse_hum(hum) else panic("not a hum"), auction.parse_hum(partners_hum))
+    .text()
 }
 
 test "each cue picks out its own occasions, and the later line wins" {

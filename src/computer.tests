@@ -70,7 +70,7 @@ test "under any book, the humming ends and every promise is kept" (
     said: Message = if bid.step is some(step) {
       :step(step)
     } else {
-      :by_the_book(ours.meaning(bid.hum, bid.answering), bid.hum.tune)
+      :by_the_book(ours.meaning(bid.hum, bid.partners_hum), bid.hum.tune)
     }
 
     expect distance.from_message(said, ride.deal.hand(bid.seat)) == 0

@@ -2,6 +2,7 @@
 // with the pairs changing hands, so that good cards favor neither book.
 import cores
 import random
+import ./auction { Bid }
 import ./book { Line, Occasion }
 import ./cards { Deal, Pair, Seat }
 import ./computer
@@ -102,8 +103,13 @@ fn askings_by(pair: Pair, ride: Ride) -> List<Asking> {
   asking =
     bids.filter(bid => bid.seat.pair == pair and ride.books.message(bid).question() is not none)
   asking.map(bid => Asking {
-    occasion: published.line_for(bid.hum, bid.answering)?.occasion
+    occasion: published.line_for(bid.hum, bid.partners_hum)?.occasion
       else panic("only a line can ask"),
-    is_answered: bids.any(later => later.answering == bid.hum and later.step is not none),
+    is_answered: bids.any(later => is_answer_to(later, bid)),
   })
+}
+
+// A step answers the question in the partner's last hum, and no hum is made twice.
+fn is_answer_to(bid: Bid, asking: Bid) -> Bool {
+  bid.step is not none and bid.partners_hum == asking.hum
 }

@@ -21,10 +21,10 @@ pub fn Books.used_by(self, pair: Pair) -> read Book {
 
 // What the book of the pair that made a hum says of it.
 fn Books.meaning(self, bid: Bid) -> Meaning {
-  claim if bid.seat is :you | :gwen { result == @us.meaning(bid.hum, bid.answering) }
-  claim if bid.seat is :idris | :mair { result == @rivals.meaning(bid.hum, bid.answering) }
+  claim if bid.seat is :you | :gwen { result == @us.meaning(bid.hum, bid.partners_hum) }
+  claim if bid.seat is :idris | :mair { result == @rivals.meaning(bid.hum, bid.partners_hum) }
 
-  @used_by(bid.seat.pair).meaning(bid.hum, bid.answering)
+  @used_by(bid.seat.pair).meaning(bid.hum, bid.partners_hum)
 }
 
 pub fn Books.message(self, bid: Bid) -> Message {
@@ -92,7 +92,7 @@ fn View.step(self, call: Call) -> Step? {
 }
 
 pub fn View.bid(self, hum: Hum) -> Bid {
-  Bid { seat: @auction.turn, hum, answering: @auction.partners_hum(), step: @step(:hum(hum)) }
+  Bid { seat: @auction.turn, hum, partners_hum: @auction.partners_hum(), step: @step(:hum(hum)) }
 }
 
 pub fn View.message(self, hum: Hum) -> Message { @books.message(@bid(hum)) }
@@ -154,7 +154,7 @@ pub fn View.allows(self, call: Call) -> Bool {
         spec bid = Bid {
           seat: @auction.turn,
           hum,
-          answering: @auction.partners_hum(),
+          partners_hum: @auction.partners_hum(),
           step: @step(call),
         }
 

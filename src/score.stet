@@ -52,7 +52,7 @@ pub fn Award.gain_for(self, pair: Pair) -> Int {
 }
 
 test "a made song wins its stake, and a failed one pays for each missing verse" {
-  top = Bid { seat: :gwen, hum: Hum { verses: 5, tune: :bell }, answering: none }
+  top = Bid { seat: :gwen, hum: Hum { verses: 5, tune: :bell }, partners_hum: none }
   expect award(top, each(5, 6)) == Award { pair: :us, points: 15 }
   expect award(top, 3) == Award { pair: :rivals, points: 30 }
   expect award(top, 4).gain_for(:us) == -15
