@@ -22,7 +22,7 @@ pub type Book {
 
 fn Hums.has(self, hum: Hum) -> Bool { hum.verses == @verses and (@tune else hum.tune) == hum.tune }
 
-// `partners_hum` is the partner's last hum, if there is one.
+// `partners_hum` is none until the partner has hummed.
 pub fn Occasion.applies(self, hum: Hum, partners_hum: Hum?) -> Bool {
   claim result == covers(self, hum, partners_hum)
 

@@ -30,7 +30,7 @@ pub fn take_turn(edit ride: Ride, edit rng: random.Rng) -> Call {
     old ride.books.rivals
   }
 
-  claim is_within(result, own.limit) or (old ride).view().turn() is :asked(_)
+  claim is_within(result, own.limit) or (old ride).view().question_status() is :asked(_)
 
   // How many numbers a choice uses depends on the hand. If it drew them from the generator that all
   // the seats share, that hand would sway the others' later calls.
@@ -48,7 +48,7 @@ pub fn choose(view: View, edit rng: random.Rng) -> Call {
   require not view.auction.is_over()
   claim view.allows(result)
   claim if result is :hum(hum) { is_true_of(view.message(hum), view.hand) }
-  claim is_within(result, own_limit(view)) or view.turn() is :asked(_)
+  claim is_within(result, own_limit(view)) or view.question_status() is :asked(_)
   claim result is not :hum(hum) or not asks_above_limit(view, hum)
 
   // An answer is no choice, so it's given even if it's above the limit.

@@ -47,12 +47,12 @@ pub data Asked { question: Question, tune: Tune, top: Hum }
 
 pub type Lapse = drowned_out | no_room
 
-// What kind of turn this is. After a lapse, it's played as an ordinary one.
-pub type Turn = ordinary | asked(Asked) | lapsed(Lapse)
+// Whether a question is waiting for whoever has the turn. A lapse leaves an ordinary turn.
+pub type QuestionStatus = unasked | asked(Asked) | lapsed(Lapse)
 
-pub fn View.turn(self) -> Turn {
-  asking = @auction.partners_fresh_bid() else return :ordinary
-  question = @books.message(asking).question() else return :ordinary
+pub fn View.question_status(self) -> QuestionStatus {
+  asking = @auction.partners_fresh_bid() else return :unasked
+  question = @books.message(asking).question() else return :unasked
   top = @auction.top() else panic("the partner has hummed")
   if top.seat != asking.seat and top.hum.verses >= verses_to_drown_out {
     return :lapsed(:drowned_out)
@@ -68,21 +68,21 @@ pub fn has_room(question: Question, top: Hum) -> Bool {
 
 // The hum that this hand has to answer with, if there's a question to answer.
 pub fn View.right_step(self) -> Hum? {
-  claim (result is not none) == (@turn() is :asked(_))
+  claim (result is not none) == (@question_status() is :asked(_))
   claim if result is some(hum) {
     @auction.refusal(:hum(hum)) is none
       and @step(:hum(hum)) is some(said)
       and step.is_true_of(said, @hand)
   }
 
-  :asked(asked) = @turn() else return none
+  :asked(asked) = @question_status() else return none
   asked.top.raised_by(asked.question.right_step(@hand, asked.tune))
 }
 
 // What this call would say as an answer, if it's one of a question's steps.
 fn View.step(self, call: Call) -> Step? {
   :hum(hum) = call else return none
-  :asked(asked) = @turn() else return none
+  :asked(asked) = @question_status() else return none
   number = hum.steps_above(asked.top)
   if 1 <= number <= asked.question.step_count() {
     asked.question.step(number, asked.tune)
@@ -198,14 +198,14 @@ pub proof fn questions_reach_the_partner(
   claim if call is :hum(asking) and asker.message(asking).question() is some(question) {
     spec top = if between is :hum(rivals) { rivals } else { asking }
     if (between is :hum(_) and top.verses >= 4) or rung(top) + question.answers.size + 1 > 31 {
-      partner.turn() is :lapsed(_) and has_no_steps(partner)
+      partner.question_status() is :lapsed(_) and has_no_steps(partner)
     } else {
       has_steps(partner, question.answers, asking.tune, top)
         and partner.right_step() is some(right)
         and is_first_kept(rung(right) - rung(top) - 1, question.answers, partner.hand, asking.tune)
     }
   } else {
-    partner.turn() is :ordinary and has_no_steps(partner)
+    partner.question_status() is :unasked and has_no_steps(partner)
   }
 }
 

@@ -64,7 +64,7 @@ test "a question lapses under four verses, or without room for every step" {
   )
   var ride = sorted_ride("{calls[..2]} = {three_steps}")
   make_calls(edit ride, calls)
-  expect ride.view().turn() == :lapsed(lapse) and ride.view().allows(:pass)
+  expect ride.view().question_status() == :lapsed(lapse) and ride.view().allows(:pass)
   expect ride.auction.open_hums().all(open => ride.view().message(open).is_empty())
 }
 
@@ -73,7 +73,7 @@ test "a step takes the place of the book's meaning, and is the hum that the part
     "1A = {three_steps}\n1C = 0 this ask 1 echo\n{each("reply", "raise", "after 1C")} 2C = 1 Bell"
   )
   make_calls(edit ride, "1A - 1C -")
-  expect ride.view().turn() == :ordinary
+  expect ride.view().question_status() == :unasked
   expect ride.view().message(hum("2C")).describe() == "1 Bell"
 }
 
@@ -89,7 +89,7 @@ test "a question that's ducked is over" {
   expect ride.call(:pass) fails Unanswered { .. }
   ride.bluff(:pass)
   make_calls(edit ride, "1B - -")
-  expect ride.auction.turn == :you and ride.view().turn() == :ordinary
+  expect ride.auction.turn == :you and ride.view().question_status() == :unasked
 }
 
 test "a bluffed hum that asks still asks" {

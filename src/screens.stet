@@ -29,7 +29,7 @@ pub fn hand(holding: [Card]) -> Text {
 // Tells of the call that this seat has just made, and of any question that has lapsed with it.
 pub fn call(ride: Ride, seat: Seat, made: Call) -> Text {
   called = call_line(ride, seat, made)
-  :lapsed(lapse) = ride.view().turn() else return called
+  :lapsed(lapse) = ride.view().question_status() else return called
   "{called}\n  The question has lapsed, since {reason(lapse)}."
 }
 
@@ -52,7 +52,7 @@ pub fn your_turn(view: View) -> Text {
 }
 
 fn what_to_do(view: View) -> Text {
-  if view.turn() is :asked(asked) and view.right_step() is some(right) {
+  if view.question_status() is :asked(asked) and view.right_step() is some(right) {
     return "hum {right.code()} to answer Gwen, who asks {asked.question.text(asked.tune)}"
   }
 

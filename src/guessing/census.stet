@@ -1,12 +1,12 @@
 // Counting the deals that fit the hums, so as to draw from them evenly, however rare they are.
 //
-// Cards that the hums don't tell apart are of one sort, and a hand's shape is how many it has of
-// each sort. The hidden hands are filled in turn, and each tries every shape that's left for it.
+// Cards that the hums don't tell apart are of one class, and a hand's shape is how many it has of
+// each class. The hidden hands are filled in turn, and each tries every shape that's left for it.
 import random
 import ../cards { Card, Deal, hand_size, kinds }
 import ./hidden { Hidden }
 
-// A number for each of `kinds`. A sort is counted under the first kind that's in it.
+// A number for each of `kinds`. A class is counted under the first kind that's in it.
 type Counts = [u8; 13]
 
 type TooManyShapes {}
@@ -20,7 +20,7 @@ internal fn draw(
   edit rng: random.Rng,
   most_shapes: Int,
 ) -> List<Deal>? {
-  // A question may tell every kind apart. With that hand filled, the others have few sorts.
+  // A question may tell every kind apart. With that hand filled, the others have few classes.
   ordered = hands.sorted_by(hand => not hand.has_answered())
   stages = List.filled_by(ordered.size, at => Stage(ordered[at..]))
   loose = hands.flat_map(hand => copy start.hand(hand.seat))
@@ -33,25 +33,25 @@ internal fn draw(
 type Census { stages: List<Stage>, shapes_left: Int }
 
 // The filling of one hand, with a table for each stock of cards that may be left for it.
-type Stage { hand: Hidden, sort_of_kind: List<Size>, tables: Map<Counts, Table> = Map() }
+type Stage { hand: Hidden, class_of_kind: List<Size>, tables: Map<Counts, Table> = Map() }
 
 // The shapes that fit, and the number of deals with each shape or an earlier one.
 type Table { shapes: List<Counts> = [], running_totals: List<F64> = [] }
 
-// The stage for the first of these hands. Its sorts go by the later hands' hums too, since it
+// The stage for the first of these hands. Its classes go by the later hands' hums too, since it
 // decides what's left for them.
 fn Stage.new(unfilled: [Hidden]) -> Stage {
-  sort_of_kind: List<Size> = kinds.map(card => {
+  class_of_kind: List<Size> = kinds.map(card => {
     kinds.find_where(first => not unfilled.any(hand => hand.tells_apart(first, card)))
       else panic("no hum tells a card from itself")
   })
 
-  Stage { hand: unfilled[0], sort_of_kind }
+  Stage { hand: unfilled[0], class_of_kind }
 }
 
-fn Stage.by_sort(self, counts: Counts) -> Counts {
+fn Stage.by_class(self, counts: Counts) -> Counts {
   var merged: Counts = [0; 13]
-  for kind, sort in @sort_of_kind { merged[sort] += counts[kind] }
+  for kind, class in @class_of_kind { merged[class] += counts[kind] }
   merged
 }
 
@@ -60,7 +60,7 @@ fn Table.total(self) -> F64 { @running_totals.last() else 0.0 }
 // The number of ways to fill the hands from this stage on, with these cards.
 fn Census.count_from(edit self, at: Size, loose: Counts) -> F64 fails TooManyShapes {
   if at == @stages.size { return 1.0 }
-  stock = @stages[at].by_sort(loose)
+  stock = @stages[at].by_class(loose)
   if @stages[at].tables.get(stock) is some(known) { return known.total() }
 
   var table = Table {}, shape: Counts = [0; 13]
@@ -70,9 +70,9 @@ fn Census.count_from(edit self, at: Size, loose: Counts) -> F64 fails TooManySha
     @shapes_left -= 1
     if @stages[at].hand.could_be(hand_with(shape)) {
       var rest = copy stock, ways = 1.0
-      for sort, taken in shape {
-        rest[sort] -= taken
-        ways *= ways_to_take(taken, stock[sort])
+      for class, taken in shape {
+        rest[class] -= taken
+        ways *= ways_to_take(taken, stock[class])
       }
 
       ways *= @count_from(at + 1, rest)
@@ -92,19 +92,19 @@ fn Census.count_from(edit self, at: Size, loose: Counts) -> F64 fails TooManySha
 
 fn Census.deal(self, take deal: Deal, take loose: List<Card>, edit rng: random.Rng) -> Deal {
   for stage in @stages {
-    table = stage.tables.get(stage.by_sort(counts_of(loose))) else panic("the stock was counted")
+    table = stage.tables.get(stage.by_class(counts_of(loose))) else panic("the stock was counted")
     drawn = rng.float() * table.total()
     var wanted = table.shapes[table.running_totals.partition_point(total => total < drawn)]
 
-    // The hand gets the first cards of each sort, so they're shuffled anew for each hand.
+    // The hand gets the first cards of each class, so they're shuffled anew for each hand.
     rng.shuffle(edit loose)
     var rest = List<Card>(), place = stage.hand.seat.first_place()
     for card in loose {
-      sort = stage.sort_of_kind[kind_of(card)]
-      if wanted[sort] == 0 {
+      class = stage.class_of_kind[kind_of(card)]
+      if wanted[class] == 0 {
         rest.push(card)
       } else {
-        wanted[sort] -= 1
+        wanted[class] -= 1
         deal.cards[place] = card
         place += 1
       }
@@ -120,25 +120,25 @@ fn Census.deal(self, take deal: Deal, take loose: List<Card>, edit rng: random.R
 // last.
 fn advance(edit shape: Counts, stock: Counts) -> Bool {
   var freed: u8 = 0
-  for sort, available in stock {
-    if freed > 0 and shape[sort] < available {
-      shape[sort] += 1
+  for class, available in stock {
+    if freed > 0 and shape[class] < available {
+      shape[class] += 1
       fill_from_start(edit shape, stock, freed - 1)
       return true
     }
 
-    freed += replace(edit shape[sort], 0)
+    freed += replace(edit shape[class], 0)
   }
 
   false
 }
 
-// Adds this many cards of the earliest sorts, which the shape has to have none of.
+// Adds this many cards of the earliest classes, which the shape has to have none of.
 fn fill_from_start(edit shape: Counts, stock: Counts, count: u8) {
   var left = count
-  for sort, available in stock {
+  for class, available in stock {
     taken = min(left, available)
-    shape[sort] += taken
+    shape[class] += taken
     left -= taken
   }
 }

@@ -13,7 +13,7 @@ test "every shape is tried once" {
   fill_from_start(edit shape, stock, 13)
   loop {
     var alike = 1.0
-    for sort, taken in shape { alike *= ways_to_take(taken, stock[sort]) }
+    for class, taken in shape { alike *= ways_to_take(taken, stock[class]) }
     ways += alike
     if not advance(edit shape, stock) { break }
   }
@@ -26,7 +26,7 @@ test "a hum is as true of a hand as of its shape" (heard: Message, seed: Int) {
   deal = Deal.shuffled(edit rng)
   stage = Stage([Hidden { seat: :gwen, heard: [heard] }])
   for seat in Seat.all {
-    shape = stage.by_sort(counts_of(deal.hand(seat)))
+    shape = stage.by_class(counts_of(deal.hand(seat)))
     expect heard.is_kept_by(hand_with(shape)) == heard.is_kept_by(deal.hand(seat))
   }
 }
@@ -42,10 +42,10 @@ test "there's no census if no deal fits, or if it would be too long" {
     is none
 }
 
-test "the rivals' book makes only five sorts, which keeps think's census within its bound" {
+test "the rivals' book makes only five classes, which keeps think's census within its bound" {
   heard = stock_books.rivals().lines.flat_map(line => {
     cards.Tune.all.map(tune => Message.by_the_book(line.meaning, tune))
   })
 
-  expect Set.of(Stage([Hidden { seat: :mair, heard }]).sort_of_kind).size == 5
+  expect Set.of(Stage([Hidden { seat: :mair, heard }]).class_of_kind).size == 5
 }

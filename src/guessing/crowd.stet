@@ -81,8 +81,8 @@ fn Guess.new(take deal: Deal, hands: [Hidden], edit rng: random.Rng) -> Guess {
 
 fn Guess.distance(self) -> Int { @distances.sum() }
 
-// Swaps two cards between hidden hands, unless the deal's distance would then be over the limit.
-fn Guess.try_swap(edit self, hands: [Hidden], limit: Int, edit rng: random.Rng) {
+// Swaps two cards between hidden hands, unless the deal's distance would then be too great.
+fn Guess.try_swap(edit self, hands: [Hidden], most_distance: Int, edit rng: random.Rng) {
   first = rng.below(hands.size)
   second = (first + 1 + rng.below(hands.size - 1)) % hands.size
   from = hands[first].seat.first_place() + rng.below(hand_size)
@@ -92,7 +92,7 @@ fn Guess.try_swap(edit self, hands: [Hidden], limit: Int, edit rng: random.Rng) 
   untouched = @distance() - @distances[first] - @distances[second]
   first_distance = hands[first].distance_in(@deal)
   second_distance = hands[second].distance_in(@deal)
-  if untouched + first_distance + second_distance > limit {
+  if untouched + first_distance + second_distance > most_distance {
     @deal.cards.swap(from, to)
   } else {
     @distances[first] = first_distance
