@@ -1,4 +1,4 @@
-fn hum(code: Str) -> Hum { parse_hum(code) else panic("not a hum") }
+import ./helpers { hum }
 
 fn after(calls: Str) -> Auction {
   var auction = Auction(:you)

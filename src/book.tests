@@ -9,9 +9,8 @@ const sample = """
   after 1A 2B = 6 this
   """
 
-fn means(book: Book, hum: Str, partners_hum: Str = "") -> Text {
-  book.meaning(auction.parse_hum(hum) else panic("not a hum"), auction.parse_hum(partners_hum))
-    .text()
+fn means(book: Book, code: Str, partners_code: Str = "") -> Text {
+  book.meaning(helpers.hum(code), auction.parse_hum(partners_code)).text()
 }
 
 test "each cue picks out its own occasions, and the later line wins" {

@@ -1,6 +1,6 @@
 import ./book { Book, Line }
 import ./cards { Card, Part, Seat }
-import ./helpers { book_of, echo_line, hum, make_calls, sorted_ride }
+import ./helpers { book_of, echo_line, gag, hum, make_calls, sorted_ride }
 import ./guessing/distance
 import ./message { Message }
 import ./ride { Books }
@@ -8,16 +8,14 @@ import ./stock_books
 
 test "the partner hums by the player's definitions" {
   // Gwen has ten Canaries, and only 2A is left for such a hand below the seventh level.
-  closed = [1, 2, 3, 4, 5, 6].map(level => "{level}* = 0 canary").join("\n")
   var rng = random.new(1)
-  ride = sorted_ride(closed + "\n2A = 9+ canary", opener: :gwen)
+  ride = sorted_ride(gag("0 canary", up_to: 6) + "\n2A = 9+ canary", opener: :gwen)
   expect choose(ride.view(), edit rng) == :hum(hum("2A"))
 }
 
 test "the partner passes if its hand contradicts every hum" {
-  closed = [1, 2, 3, 4, 5, 6, 7, 8].map(level => "{level}* = 0 canary").join("\n")
   var rng = random.new(1)
-  expect choose(sorted_ride(closed, opener: :gwen).view(), edit rng) == :pass
+  expect choose(sorted_ride(gag("0 canary"), opener: :gwen).view(), edit rng) == :pass
 }
 
 test "the partner acts on what a hum promised, and not on the cards behind it" {

@@ -1,13 +1,22 @@
 import ./command { Change }
-import ./helpers { book_of, echo_line, make_calls, sorted_ride }
+import ./helpers {
+  after_typing, book_of, calls_in, echo_line, first_ride_after, gag, make_calls, pass_a_ride,
+  riding_with, say, sorted_ride,
+}
 import ./verses
 
-fn say(edit game: Game, line: Str) -> Text { game.respond(command.parse(line)) }
-
-fn pass_a_ride(edit game: Game) -> Text {
-  var shown = say(edit game, "ride")
-  while game.cage is not none { shown = say(edit game, "pass") }
-  shown
+// A game in which these calls have been made, and it's the player's turn. The rivals' book is
+// empty.
+pub fn mid_ride(
+  ours: Str,
+  opener: Seat,
+  calls: Str,
+  deal: Deal = Deal { cards: cards.deck },
+) -> Game {
+  books = Books { us: book_of(ours), rivals: Book() }
+  var current = Ride(deal, books, opener)
+  make_calls(edit current, calls)
+  Game { seed: 1, books, cage: Cage { ride: current, rng: random.new(1) } }
 }
 
 test "a hum that the hand contradicts takes a bluff" {
@@ -132,24 +141,16 @@ test "if all four pass, nobody scores and the ride still counts" {
   expect game.day() == "Tuesday"
 }
 
-// A game in which Mair has opened 4B, which promises nothing, and it's the player's turn.
-fn after_mair_opens(deal: Deal, ours: Str = "") -> Game {
-  books = Books { us: book_of(ours), rivals: Book() }
-  var current = Ride(deal, books, :mair)
-  make_calls(edit current, "4B")
-  Game { seed: 1, books, cage: Cage { ride: current, rng: random.new(1) } }
-}
-
 test "no answer in the cage gives away the hidden hands" {
   moved = Deal { cards: cards.deck[..13] + cards.deck[13..].reversed() }
-  var first = after_mair_opens(Deal { cards: cards.deck }, "5* = 2+ this")
-  var second = after_mair_opens(moved, "5* = 2+ this")
+  var first = mid_ride("5* = 2+ this", :mair, "4B")
+  var second = mid_ride("5* = 2+ this", :mair, "4B", moved)
   line = each("think", "hand", "hums", "", "1A", "bluff 1A", "5B")
   expect say(edit first, line) == say(edit second, line)
 }
 
 test "hand, hums and think go by the player's own cards" {
-  var game = after_mair_opens(Deal { cards: cards.deck })
+  var game = mid_ride("", :mair, "4B")
   expect say(edit game, "hand").contains("  Anvil         4        4        4       12\n")
   expect say(edit game, "hums")
     .ends_with("Promising nothing: 4C 4D 5A 5B 5C 5D 6A 6B 6C 6D 7A 7B 7C 7D 8A 8B 8C 8D")
@@ -167,14 +168,14 @@ test "a rehearsal is the same whatever the seed or the day, and follows the book
   var second = Game { ..Game(2), rehearsal_deals: 8, rides_done: 3 }
   expect say(edit first, "rehearse") == say(edit second, "rehearse")
 
-  for level in 1..=8 { _ = say(edit second, "{level}* = 5+ echoes") }
+  for line in gag().lines() { _ = say(edit second, line) }
   expect say(edit second, "rehearse").contains("\n  Yours     0            0  ")
 }
 
 expect guide.rules().contains("1: 1   2: 2   3: 3   4: 6   5: 15   6: 30   7: 60   8: 100\n")
 
 test "a contradicted hum is refused with what it would have promised" {
-  var game = after_mair_opens(Deal { cards: cards.deck }, "5* = 2+ this")
+  var game = mid_ride("5* = 2+ this", :mair, "4B")
   expect say(edit game, "5B")
     == "5B promises 2+ Bell, which you don't hold. To hum it anyway, type bluff 5B."
 }
@@ -214,14 +215,6 @@ test "bluff pass is just a pass" {
   expect say(edit bluffed, "ride") == say(edit passed, "ride")
   expect say(edit bluffed, "bluff pass") == say(edit passed, "pass")
   expect bluffed.cage?.ride == passed.cage?.ride
-}
-
-// The first ride of a game in which this line has been added to the first book.
-fn riding_with(line: Str, seed: Int) -> Game {
-  var game = Game(seed)
-  _ = say(edit game, line)
-  _ = say(edit game, "ride")
-  game
 }
 
 test "a hum that asks is offered and shown with its question, even if it promises nothing" {
@@ -279,12 +272,8 @@ test "a question lapses if there's no room for its unwritten answer" {
 
 // Gwen has asked with 2A, and Mair has hummed 2C. The player has two echoes and no Anvils.
 fn asked_by_gwen(other_line: Str = "4A = 6+ this") -> Game {
-  ours = book_of("2A = nothing ask 0 echoes; 1 echo\n3B = nothing ask 4+ Bell\n{other_line}")
-  books = Books { us: ours, rivals: Book() }
-  deal = Deal { cards: cards.deck[37..] + cards.deck[..37] }
-  var current = Ride(deal, books, :gwen)
-  make_calls(edit current, "2A 2C")
-  Game { seed: 1, books, cage: Cage { ride: current, rng: random.new(1) } }
+  ours = "2A = nothing ask 0 echoes; 1 echo\n3B = nothing ask 4+ Bell\n{other_line}"
+  mid_ride(ours, :gwen, "2A 2C", Deal { cards: cards.deck[37..] + cards.deck[..37] })
 }
 
 test "when Gwen asks, the prompt has her question, and only the right step is on offer" {
@@ -383,34 +372,14 @@ test "forget limit removes the limit, or says that there's none" {
   expect game.book() == stock_books.starter()
 }
 
-// All that's printed when the player makes these changes, and then passes for the whole first ride.
-fn passing_after(changes: Str, seed: Int) -> Text {
-  var game = Game(seed)
-  for line in changes.lines() { _ = say(edit game, line) }
-  var shown = say(edit game, "ride")
-  while game.cage is not none { shown.add("\n{say(edit game, "bluff pass")}") }
-  shown
-}
-
-// The calls that were printed, written as in "- 2B 3A", where a dash is a pass.
-fn calls_in(shown: Str) -> Text {
-  var calls = List<Text>()
-  for line in shown.cut_text("Daylight.").0.lines() {
-    if not Seat.all.any(seat => line.starts_with("  {seat.title} ")) { continue }
-    calls.push(if line[9..] == "pass" { "-" } else { helpers.hum(line[9..18]).code() })
-  }
-
-  calls.join(" ")
-}
-
 test "Gwen hums up to the limit, or passes, where she would have gone above it" {
   (seed, unlimited, limited, scorers) = each(
     (17, "- 2B 3A 4C - - 5A", "- 2B 3A 4C - - 4D - - -", "You and Gwen"),
     (12, "- 2C 3A 4C - - 5A", "- 2C 3A 4C - - -", "Idris and Mair"),
   )
 
-  expect calls_in(passing_after("", seed)).starts_with(unlimited)
-  shown = passing_after("limit 4D", seed)
+  expect calls_in(first_ride_after("", seed)).starts_with(unlimited)
+  shown = first_ride_after("limit 4D", seed)
   expect calls_in(shown) == limited
   expect shown.contains("{scorers} score 6.")
 }
@@ -422,7 +391,7 @@ test "Gwen goes by the latest limit, until it's forgotten" {
     ("limit 4A\nforget limit", "- 3C 4D"),
   )
 
-  expect calls_in(passing_after(changes, 8)).starts_with(calls)
+  expect calls_in(first_ride_after(changes, 8)).starts_with(calls)
 }
 
 test "the limit doesn't bind the player, or change the odds" {
@@ -432,17 +401,16 @@ test "the limit doesn't bind the player, or change the odds" {
 }
 
 test "the limit doesn't bind the rivals" {
-  expect calls_in(passing_after("limit 1A", 7)).starts_with("- 2A - 5A")
+  expect calls_in(first_ride_after("limit 1A", 7)).starts_with("- 2A - 5A")
 }
 
 test "Gwen answers a question even if her step is above the limit" {
-  var game = Game(1)
-  for line in ["limit 1A", echo_line, "ride"] { _ = say(edit game, line) }
+  var game = riding_with("limit 1A\n{echo_line}", 1)
   expect calls_in(say(edit game, "1A")).starts_with("1A 2A 2C")
 }
 
 test "Gwen doesn't ask as if she could stop there" {
-  shown = passing_after("4D = nothing ask 0 echoes; 1 echo; 2 echoes", 7)
+  shown = first_ride_after("4D = nothing ask 0 echoes; 1 echo; 2 echoes", 7)
   expect calls_in(shown).starts_with("- 2A -")
 }
 
@@ -480,23 +448,22 @@ const high_question = "4* = 4+ this/echoes ask 0 echoes; 1 echo"
 
 test "Gwen asks with a hum whose every step is within the limit" {
   (limit, calls) = each(("4D", "- 3C 4A 5C"), ("5A", "- 3C 4B"), ("5B", "- 3C 4C"))
-  expect calls_in(passing_after("limit {limit}\n{high_question}", 62)).starts_with(calls)
+  expect calls_in(first_ride_after("limit {limit}\n{high_question}", 62)).starts_with(calls)
 }
 
 test "she doesn't ask if even the unwritten step would be above it" {
   (limit, calls) = each(("3D", "- 3A -"), ("4A", "- 3A -"), ("4B", "- 3A 3C"))
-  shown = passing_after("open 3* = 5+ this ask 0 echoes; 1 echo\nlimit {limit}", 125)
+  shown = first_ride_after("open 3* = 5+ this ask 0 echoes; 1 echo\nlimit {limit}", 125)
   expect calls_in(shown).starts_with(calls)
 }
 
 test "the player may still ask at the limit, and Gwen answers above it" {
-  var game = Game(0)
-  for line in ["limit 4D", high_question, "ride"] { _ = say(edit game, line) }
+  var game = riding_with("limit 4D\n{high_question}", 0)
   expect say(edit game, "4D").contains("  Gwen   5 Canary  answers")
 }
 
 test "a count of exactly one is singular in the cage too" {
-  expect passing_after("limit 4D\n{high_question}", 62)
+  expect first_ride_after("limit 4D\n{high_question}", 62)
     .contains("  Gwen   4 Anvil   promises 4+ Anvil/echoes (asks 0 echoes; 1 echo)\n")
 }
 
@@ -516,8 +483,7 @@ test "in the cage, rehearse is refused, and ride only repeats the prompt" {
 }
 
 test "clear and starter offer back a book that has only a limit" {
-  var game = Game(1)
-  for line in ["clear", "limit 4D"] { _ = say(edit game, line) }
+  var game = after_typing("clear\nlimit 4D")
   way_back = "\nTo get your book back, paste these lines in:\n  clear\n  limit 4D"
   if each(false, true) {
     expect say(edit game, "clear") == "Your book is empty now.{way_back}"

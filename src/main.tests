@@ -6,6 +6,7 @@ import server/scenarios {
 import tasks
 import ./book { Book }
 import ./command { Change }
+import ./helpers { after_typing, say }
 
 // What the game prints after its welcome and first prompt.
 fn answers(input: Str, options: Str = "") -> Text {
@@ -32,7 +33,7 @@ test "each line gets the game's answer, in any case and with any line ending" wi
       "bluff 8d",
       "quit",
     ] {
-      expected.add("{game.respond(command.parse(line))}\n")
+      expected.add("{say(edit game, line)}\n")
     }
 
     expect answers(
@@ -210,7 +211,7 @@ test "whatever fails and when, the file is a whole book with each change that wa
       () => for line in [
         "1D = 2+ echoes", "limit 4D", "forget 3*", "clear", "starter", "2* = 5+ this",
       ] {
-        _ = unstopped.respond(command.parse(line))
+        _ = say(edit unstopped, line)
         possible.push(listed(unstopped.book()))
         answer = ask(playing, line) else break
         if not answer.contains("wasn't saved") { possible = [listed(unstopped.book())] }
@@ -227,14 +228,15 @@ test "each kind of change is saved as plain lines, and quit says where" with sce
     write_file("my.book", edited_file)
     expect answers("clear\nquit\n", with_file)
       == "Your book is empty now.\nTo get your book back, paste these lines in:\n"
-        + "  clear\n  1* = 4+ this\n  2* = 5+ this\n{kept_farewell}"
+        + to_paste(["1* = 4+ this", "2* = 5+ this"])
+        + kept_farewell
     expect next_start() == []
 
     _ = answers("starter\nforget 3*\nquit\n", with_file)
-    expect next_start()
-      == ["1* = 4+ this", "2* = 4+ this", "raise 2* = 3+ this", "raise 3* = 4+ this"]
-    expect read_file("my.book")
-      == "1* = 4+ this\n2* = 4+ this\nraise 2* = 3+ this\nraise 3* = 4+ this\n"
+    entries: List<Text> = [
+      "1* = 4+ this", "2* = 4+ this", "raise 2* = 3+ this", "raise 3* = 4+ this",
+    ]
+    expect next_start() == entries and read_file("my.book") == as_file(entries)
   })
 }
 
@@ -245,7 +247,7 @@ test "a change that's refused saves nothing, and one that leaves the book the sa
     expect read_file("my.book") is none
 
     _ = answers(each("starter", "raise 3* = 4+ this"), with_file)
-    expect read_file("my.book") == first_book().join("\n") + "\n"
+    expect read_file("my.book") == as_file(first_book())
   })
 }
 
@@ -270,10 +272,10 @@ test "even the first book is printed if it wasn't saved, until another change is
     set_disk_fault(:ok)
     if each(false, true) {
       expect ask(playing, "1D = 2+ echoes") == "Written: 1D = 2+ echoes\n"
-      expect ask(playing, "quit") == "Your book is kept in my.book.\nGood night.\n"
+      expect ask(playing, "quit") == kept_farewell
       expect next_start() == first_book() + ["1D = 2+ echoes"]
     } else {
-      expect (ask(playing, "quit") else "").contains("  clear\n  {first_book().join("\n  ")}\n")
+      expect ask(playing, "quit") == printed_farewell(first_book())
       expect read_file("my.book") == edited_file
     }
   })
@@ -360,18 +362,15 @@ type Sitting { playing: HostProcess, model: Game, seen: Text?, is_unsaved: Bool 
 
 fn Sitting.new() -> Sitting {
   seen = read_file("my.book")
-  var model = Game(3)
-  if seen is some(text) {
-    // The lines are typed in, so that the model doesn't share the reader that it checks.
-    for line in "clear\n{text}".lines() { _ = model.respond(command.parse(line)) }
-  }
 
+  // The file's lines are typed in, so that the model doesn't share the reader that it checks.
+  model = after_typing(if seen is some(text) { "clear\n{text}" } else { "" }, 3)
   Sitting { playing: start_game(), model, seen }
 }
 
 fn Sitting.check_change(edit self, line: Str) {
   before = read_file("my.book")
-  usual = "{@model.respond(command.parse(line))}\n"
+  usual = "{say(edit @model, line)}\n"
   answer = ask(@playing, line) else panic("it answers")
   @is_unsaved = before is not none and before != @seen
   if @is_unsaved {
@@ -522,7 +521,7 @@ test "a limit outlasts a kill, until it's removed" with scenarios {
 test "without a file, quit prints a book whose only change is its limit" with scenarios {
   scenarios.run(main, autostart: false, () => {
     expect answers("limit 4D\nquit\n")
-      .ends_with("\n  clear\n  limit 4D\n  {first_book().join("\n  ")}\nGood night.\n")
+      .ends_with("\n{printed_farewell(["limit 4D"] + first_book())}")
   })
 }
 
@@ -568,7 +567,7 @@ test "a line of the file that takes out earlier meanings is reported with them" 
 
     expect answers("quit", with_file) == kept_farewell and read_file("my.book") == contents
     expect answers("limit 4D", with_file) == "Written: limit 4D\n{kept_farewell}"
-    expect read_file("my.book") == "limit 4D\n1* = 4+ this\n"
+    expect read_file("my.book") == as_file(["limit 4D", "1* = 4+ this"])
 
     write_file("my.book", "1* = 4+ this\n1A = 2 echoes\n1B = 0 echoes\n")
     expect report_at_start() == []

@@ -5,9 +5,8 @@ import random
 import ./auction { Hum, ladder }
 import ./book { Book }
 import ./cards { Card, Part, Tune }
-import ./command
 import ./game { Game }
-import ./helpers { book_of, hum }
+import ./helpers { book_of, hum, say }
 import ./plain_rules { most_by_search, proper_verses, without }
 import ./promise { Promise }
 
@@ -16,8 +15,6 @@ const miners = ["You", "Idris", "Gwen", "Mair"]
 const pairs = ["You and Gwen", "Idris and Mair"]
 const stakes = [1, 2, 3, 6, 15, 30, 60, 100]
 const days = ["Monday", "Tuesday", "Wednesday", "Thursday", "Friday", "Saturday"]
-
-fn say(edit game: Game, line: Str) -> Text { game.respond(command.parse(line)) }
 
 fn tune_named(title: Str) -> Tune { Tune.from_name(title.lower_ascii()) else panic("not a tune") }
 

@@ -1,6 +1,6 @@
 import ./book
 import ./book_text
-import ./helpers { book_of, echo_line, make_calls, sorted_ride }
+import ./helpers { book_of, echo_line, gag, make_calls, sorted_ride }
 import ./stock_books
 
 test "a book ties exactly with itself" {
@@ -11,8 +11,7 @@ test "a book ties exactly with itself" {
 }
 
 test "a book that allows no hum leads no song, and loses" {
-  gagged = book_of([1, 2, 3, 4, 5, 6, 7, 8].map(level => "{level}* = 5+ echoes").join("\n"))
-  report = rehearse(Books { us: gagged, rivals: stock_books.rivals() }, 30, 1)
+  report = rehearse(Books { us: book_of(gag()), rivals: stock_books.rivals() }, 30, 1)
   expect report.ours.led == 0 and report.theirs.made > 0
   expect report.margin < 0.0
   expect (report.margin * 60.0 - F64(report.ours.points - report.theirs.points)).abs() < 0.001
@@ -57,8 +56,7 @@ test "a question counts for the line that gave its hum a meaning, and never for 
 
 test "a book's questions are counted from both sides of each deal, and the rivals' aren't" {
   // 1A is the only hum that one book allows, and the other allows none.
-  gagged = [1, 2, 3, 4, 5, 6, 7, 8].map(level => "{level}* = 5+ echoes").join("\n")
-  (asking, silent) = (book_of("{gagged}\n{echo_line}"), book_of(gagged))
+  (asking, silent) = (book_of("{gag()}\n{echo_line}"), book_of(gag()))
   expect rehearse(Books { us: asking, rivals: silent }, 4, 1).questions
     == [Tally { line: book.parse_line(echo_line), answered: 8, lapsed: 0 }]
   expect rehearse(Books { us: silent, rivals: asking }, 4, 1).questions == []
