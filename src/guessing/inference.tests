@@ -66,6 +66,31 @@ test "imagined deals keep a seat's earlier promises too, each as it was meant at
   }
 }
 
+test "a step is believed for what it denies too, even if that leaves only a rare hand" {
+  (answers, bluffed, believed) = each(
+    ("0 echoes; 1 echo", "1B", "0 echoes"),
+    ("0 echoes; 1 echo", "1D", "2+ echoes"),
+    ("0-3 this; 4-9 this", "1D", "10+ anvil"),
+    ("2-9 this; 2+ this", "1C", "10+ anvil"),
+    ("0-4 this or 5-8 this or 1+ echoes", "1C", "9+ anvil, 0 echoes"),
+    ("0-3 this; 4-9 Anvil", "1D", "10+ anvil"),
+    ("0-4 this/echoes; 5-10 echoes/this", "1D", "11+ anvil/echoes"),
+    ("0-8 this, 0 echoes; 1+ echoes", "1D", "9+ anvil, 0 echoes"),
+    ("0-5 this; 0-5 Drift", "1D", "6+ anvil, 6+ drift"),
+    ("0-7 this; 0-2 echoes", "1D", "8+ anvil, 3+ echoes"),
+    ("nothing; 3 echoes", "1C", "3 echoes"),
+    ("0 echoes; 1 echo", "4A", "6+ anvil"),
+  )
+
+  var ride = sorted_ride("1A = nothing ask {answers}\n4A = 6+ this", opener: :gwen)
+  var rng = random.new(1)
+  make_calls(edit ride, "1A -")
+  ride.bluff(:hum(hum(bluffed)))
+  expect imagine(ride.view(), 80, edit rng).all(deal => keeps(deal, :you, believed))
+}
+
+// Against real deals, for promises and answers that are drawn at random.
+
 // A promise of one to three ways, which this hand keeps.
 fn draw_promise(hand: [Card], edit rng: random.Rng) -> Text {
   loop {
@@ -101,7 +126,32 @@ fn percent_keeping(deals: [Deal], seat: Seat, way: List<promise.Clause>) -> Int 
   100 * deals.count(deal => promised.is_kept_by(deal.hand(seat), :anvil)) / deals.size
 }
 
-// The seeds are fixed, since any sample is unlucky once in a while.
+// Imagines deals for the player, and returns them. Each has to fit, and each way to keep a seat's
+// promise has to come up about as often as in real deals that fit. Callers fix their seeds, since
+// any sample is unlucky once in a while.
+fn check_against_real_deals(
+  ride: Ride,
+  pace: Pace,
+  compared: [(Seat, Promise)],
+  edit rng: random.Rng,
+  fits: fn(Deal) -> Bool,
+) -> List<Deal> {
+  real = List.filled_by(1000, _ => redeal_until(ride.deal, edit rng, fits))
+  imagined = match pace {
+    :in_a_turn => imagine(ride.view(), 4000, edit rng)
+    :at_leisure => imagine_at_leisure(ride.view(), 4000, edit rng)
+  }
+
+  expect imagined.all(dealt => fits(dealt))
+  for (seat, promised) in compared {
+    for way in promised.ways {
+      expect (percent_keeping(imagined, seat, way) - percent_keeping(real, seat, way)).abs() <= 6
+    }
+  }
+
+  imagined
+}
+
 test "whatever was promised, each way to keep it is imagined about as often as it's dealt" {
   set_time_limit(120s)
   var rng = random.new(each(0..40))
@@ -115,39 +165,13 @@ test "whatever was promised, each way to keep it is imagined about as often as i
   promises = [(Seat.idris, idris), (Seat.gwen, gwen), (Seat.mair, mair)].map(
     ((seat, promised)) => (seat, promise.parse(promised))
   )
-  real = List.filled_by(1000, _ => redeal_until(deal, edit rng, dealt => {
+  _ = check_against_real_deals(ride, :in_a_turn, promises, edit rng, dealt => {
     promises.all(((seat, promised)) => promised.is_kept_by(dealt.hand(seat), :anvil))
-  }))
-
-  imagined = imagine(ride.view(), 4000, edit rng)
-  for (seat, promised) in promises {
-    for way in promised.ways {
-      expect (percent_keeping(imagined, seat, way) - percent_keeping(real, seat, way)).abs() <= 6
-    }
-  }
+  })
 }
 
-test "a step is believed for what it denies too, even if that leaves only a rare hand" {
-  (answers, bluffed, believed) = each(
-    ("0 echoes; 1 echo", "1B", "0 echoes"),
-    ("0 echoes; 1 echo", "1D", "2+ echoes"),
-    ("0-3 this; 4-9 this", "1D", "10+ anvil"),
-    ("2-9 this; 2+ this", "1C", "10+ anvil"),
-    ("0-4 this or 5-8 this or 1+ echoes", "1C", "9+ anvil, 0 echoes"),
-    ("0-3 this; 4-9 Anvil", "1D", "10+ anvil"),
-    ("0-4 this/echoes; 5-10 echoes/this", "1D", "11+ anvil/echoes"),
-    ("0-8 this, 0 echoes; 1+ echoes", "1D", "9+ anvil, 0 echoes"),
-    ("0-5 this; 0-5 Drift", "1D", "6+ anvil, 6+ drift"),
-    ("0-7 this; 0-2 echoes", "1D", "8+ anvil, 3+ echoes"),
-    ("nothing; 3 echoes", "1C", "3 echoes"),
-    ("0 echoes; 1 echo", "4A", "6+ anvil"),
-  )
-
-  var ride = sorted_ride("1A = nothing ask {answers}\n4A = 6+ this", opener: :gwen)
-  var rng = random.new(1)
-  make_calls(edit ride, "1A -")
-  ride.bluff(:hum(hum(bluffed)))
-  expect imagine(ride.view(), 80, edit rng).all(deal => keeps(deal, :you, believed))
+fn gwens_answer(deal: Deal, answers: [Promise]) -> Size? {
+  answers.find_where(answer => answer.is_kept_by(deal.hand(:gwen), :anvil))
 }
 
 test "after any answer, imagined hands are about as likely as real ones" {
@@ -165,22 +189,44 @@ test "after any answer, imagined hands are about as likely as real ones" {
   make_calls(edit ride, "-")
 
   promises = answers.map(answer => promise.parse(answer))
-  real = List.filled_by(1000, _ => redeal_until(deal, edit rng, dealt => {
+  clauses = promises.flat_map(promised => promised.ways.flat_map(way => way))
+  compared = clauses.map(clause => (Seat.gwen, Promise { ways: [[clause]] }))
+  _ = check_against_real_deals(ride, :in_a_turn, compared, edit rng, dealt => {
     gwens_answer(dealt, promises) == gwens_answer(deal, promises)
-  }))
+  })
+}
 
-  imagined = imagine(ride.view(), 4000, edit rng)
-  expect imagined.all(dealt => gwens_answer(dealt, promises) == gwens_answer(deal, promises))
-  for clause in promises.flat_map(promised => promised.ways.flat_map(way => way)) {
-    expect (
-      percent_keeping(imagined, :gwen, [clause]) - percent_keeping(real, :gwen, [clause])
-    ).abs() <= 6
+test "after an answer and both rivals' promises, think's deals are as likely as real ones" {
+  set_time_limit(120s)
+  var rng = random.new(each(0..12))
+  deal = Deal.shuffled(edit rng)
+  (idris, mair) =
+    (draw_promise(deal.hand(:idris), edit rng), draw_promise(deal.hand(:mair), edit rng))
+  answers = List.filled_by(3, _ => draw_way(edit rng))
+  books = Books {
+    us: book_of("1A = nothing ask {answers.join("; ")}"),
+    rivals: book_of("2A = {idris}\n4A = {mair}"),
+  }
+
+  var ride = Ride(deal, books, :you)
+  make_calls(edit ride, "1A 2A")
+  ride.call(:hum(ride.view().right_step() else panic("Gwen was asked")))
+  make_calls(edit ride, "4A")
+
+  said = ride.auction.bids.map(bid => (bid.seat, books.message(bid)))
+  compared = [(Seat.idris, idris), (Seat.gwen, answers.join(" or ")), (Seat.mair, mair)].map(
+    ((seat, promised)) => (seat, promise.parse("{promised} or 2+ canary openings"))
+  )
+  imagined = check_against_real_deals(ride, :at_leisure, compared, edit rng, dealt => {
+    said.all(((seat, heard)) => heard.is_kept_by(dealt.hand(seat)))
+  })
+
+  for dealt in imagined {
+    expect dealt.hand(:you) == deal.hand(:you) and without(deal.cards, dealt.cards) == []
   }
 }
 
-fn gwens_answer(deal: Deal, answers: [Promise]) -> Size? {
-  answers.find_where(answer => answer.is_kept_by(deal.hand(:gwen), :anvil))
-}
+// Against an exact count of hands.
 
 // The cards of each tune, and then the echoes.
 fn piles(loose: [Card]) -> List<List<Card>> {
@@ -246,44 +292,5 @@ test "however a rare answer is worded, think and the computers picture the hands
     expect (shown - right).abs() <= 0.15
     pictured = F64(imagined.sum(dealt => piles(dealt.hand(:gwen))[at].size)) / 160.0
     expect (pictured - right).abs() <= 0.8
-  }
-}
-
-test "after an answer and both rivals' promises, think's deals are as likely as real ones" {
-  set_time_limit(120s)
-  var rng = random.new(each(0..12))
-  deal = Deal.shuffled(edit rng)
-  (idris, mair) =
-    (draw_promise(deal.hand(:idris), edit rng), draw_promise(deal.hand(:mair), edit rng))
-  answers = List.filled_by(3, _ => draw_way(edit rng))
-  books = Books {
-    us: book_of("1A = nothing ask {answers.join("; ")}"),
-    rivals: book_of("2A = {idris}\n4A = {mair}"),
-  }
-
-  var ride = Ride(deal, books, :you)
-  make_calls(edit ride, "1A 2A")
-  ride.call(:hum(ride.view().right_step() else panic("Gwen was asked")))
-  make_calls(edit ride, "4A")
-
-  said = ride.auction.bids.map(bid => (bid.seat, books.message(bid)))
-  real = List.filled_by(1000, _ => redeal_until(deal, edit rng, dealt => {
-    said.all(((seat, heard)) => heard.is_kept_by(dealt.hand(seat)))
-  }))
-
-  imagined = imagine_at_leisure(ride.view(), 4000, edit rng)
-  for dealt in imagined {
-    expect said.all(((seat, heard)) => heard.is_kept_by(dealt.hand(seat)))
-    expect dealt.hand(:you) == deal.hand(:you) and without(deal.cards, dealt.cards) == []
-  }
-
-  for (seat, promised) in [
-    (Seat.idris, idris),
-    (Seat.gwen, answers.join(" or ")),
-    (Seat.mair, mair),
-  ] {
-    for way in promise.parse("{promised} or 2+ canary openings").ways {
-      expect (percent_keeping(imagined, seat, way) - percent_keeping(real, seat, way)).abs() <= 6
-    }
   }
 }
