@@ -1,4 +1,4 @@
-// These tests run the real main on a simulated machine.
+// These tests run the real main on a simulated machine, and so do others with the helpers here.
 import server/scenarios {
   CommandResult, HostProcess, becomes_true, main_host, power_loss, read_file, read_file_bytes,
   remove_file, run_command, set_disk_fault, start_command, write_file,
@@ -8,23 +8,72 @@ import ./book { Book }
 import ./command { Change }
 import ./helpers { after_typing, say }
 
+pub fn on_machine(scene: fn()) { scenarios.run(main, autostart: false, scene) }
+
+pub const with_file = "--book my.book"
+pub const kept_farewell = "Your book is kept in my.book.\nGood night.\n"
+
 // What the game prints after its welcome and first prompt.
-fn answers(input: Str, options: Str = "") -> Text {
+pub fn output_of(input: Str, options: Str = "") -> Text {
   finished = run_command("--seed 3 {options}", input: input)
   expect finished.exit_code == 0 and finished.stderr == ""
   (_, some(rest)) = finished.stdout.cut_text("or type ride.\n") else panic("it prompts")
   rest
 }
 
+pub fn start_game() -> HostProcess {
+  playing = start_command("--seed 3 {with_file}")
+  expect becomes_true(1s, () => playing.stdout().ends_with("or type ride.\n"))
+  playing
+}
+
+// Types a line. Returns none if the game ends before it replies.
+pub fn reply_to(playing: HostProcess, line: Str) -> Text? {
+  seen = playing.stdout().size
+  playing.type_text("{line}\n")
+  expect becomes_true(1h, () => playing.stdout().size > seen or playing.exit_code() is not none)
+  if playing.stdout().size > seen { playing.stdout()[seen..] } else { none }
+}
+
+// The lines that `book` lists when a new game starts with my.book.
+pub fn next_start() -> List<Text> {
+  var listed = List<Text>()
+  for line in output_of("book\n", with_file).lines()[1..] {
+    meaning = line.strip_prefix("  ") else break
+    listed.push(meaning)
+  }
+
+  listed
+}
+
+pub fn first_book() -> List<Text> {
+  ["1* = 4+ this", "2* = 4+ this", "3* = 5+ this", "raise 2* = 3+ this", "raise 3* = 4+ this"]
+}
+
+pub fn listed(shown: Book) -> List<Text> {
+  meanings = shown.lines.map(line => line.text())
+  if shown.limit is some(hum) { ["limit {hum.code()}"] + meanings } else { meanings }
+}
+
+pub fn as_file(entries: [Text]) -> Text { entries.map(entry => "{entry}\n").join("") }
+
+pub fn to_paste(entries: [Text]) -> Text {
+  "  clear\n" + entries.map(entry => "  {entry}\n").join("")
+}
+
+pub fn printed_farewell(entries: [Text]) -> Text {
+  "To use your book again, paste these lines in next time:\n{to_paste(entries)}Good night.\n"
+}
+
 test "the end of input is the same as quit, and nothing after quit is read" with scenarios {
-  scenarios.run(main, autostart: false, () => {
-    expect answers("") == "Good night.\n"
-    expect answers("clear") == answers("clear\nquit\nstarter\n")
+  on_machine(() => {
+    expect output_of("") == "Good night.\n"
+    expect output_of("clear") == output_of("clear\nquit\nstarter\n")
   })
 }
 
 test "each line gets the game's answer, in any case and with any line ending" with scenarios {
-  scenarios.run(main, autostart: false, () => {
+  on_machine(() => {
     var game = Game(3), expected = ""
     for line in [
       "after 1a 2* = 4+ this/echoes, 0-1 next closes or 2 echoes",
@@ -36,22 +85,22 @@ test "each line gets the game's answer, in any case and with any line ending" wi
       expected.add("{say(edit game, line)}\n")
     }
 
-    expect answers(
+    expect output_of(
       "After 1A 2*\t= 4+ THIS/echoes, 0-1 next closes or 2 echoes\r\n\r\nRide\n BLUFF 8 Drift"
     ) == expected
   })
 }
 
 test "a line that can't be read changes nothing, and can't steer the terminal" with scenarios {
-  scenarios.run(main, autostart: false, () => {
-    [refusal, farewell] = answers("1A = 2 \u{1b}[2J\n").lines() else panic("two lines")
+  on_machine(() => {
+    [refusal, farewell] = output_of("1A = 2 \u{1b}[2J\n").lines() else panic("two lines")
     expect refusal.starts_with("I can't count") and not refusal.has('\u{1b}')
     expect farewell == "Good night."
   })
 }
 
 test "the seed that's announced gives the same game again" with scenarios {
-  scenarios.run(main, autostart: false, () => {
+  on_machine(() => {
     first = run_command("", input: "ride\npass\n")
     (_, some(rest)) = first.stdout.cut_text("use --seed ") else panic("it names the seed")
     expect run_command("--seed {rest.cut('.').0}", input: "ride\npass\n") == first
@@ -59,15 +108,15 @@ test "the seed that's announced gives the same game again" with scenarios {
 }
 
 test "a blank line in a pasted book deals no cards" with scenarios {
-  scenarios.run(main, autostart: false, () => {
-    shown = answers("clear\n1* = 4+ this\n\n2* = 5+ this\nbook\n")
+  on_machine(() => {
+    shown = output_of("clear\n1* = 4+ this\n\n2* = 5+ this\nbook\n")
     expect not shown.contains("Your hand")
     expect shown.contains("an earlier one):\n  1* = 4+ this\n  2* = 5+ this\n")
   })
 }
 
 test "a slash that could be read two ways is refused, and the book stays as it was" with scenarios {
-  scenarios.run(main, autostart: false, () => {
+  on_machine(() => {
     promised = each(
       "3+ Bell openings/middles",
       "3+ Bell/Canary openings",
@@ -76,48 +125,32 @@ test "a slash that could be read two ways is refused, and the book stays as it w
       "1 echo or 3+ this/next closes",
     )
 
-    (refusal, rest) = answers("2B = {promised}\nbook\n").cut('\n')
+    (refusal, rest) = output_of("2B = {promised}\nbook\n").cut('\n')
     expect refusal.contains("could be read two ways")
-    expect rest == answers("book\n")
+    expect rest == output_of("book\n")
   })
 }
 
-const with_file = "--book my.book"
 const edited_file = "  clear\n  1B = 5+ Bell\n\n  1* = 4+ this\n  2* = 5+ this"
 
-// The lines that `book` lists when a new game starts with my.book.
-fn next_start() -> List<Text> {
-  var listed = List<Text>()
-  for line in answers("book\n", with_file).lines()[1..] {
-    meaning = line.strip_prefix("  ") else break
-    listed.push(meaning)
-  }
-
-  listed
-}
-
-fn first_book() -> List<Text> {
-  ["1* = 4+ this", "2* = 4+ this", "3* = 5+ this", "raise 2* = 3+ this", "raise 3* = 4+ this"]
-}
-
 test "until the file is made, the player has the first book" with scenarios {
-  scenarios.run(main, autostart: false, () => {
+  on_machine(() => {
     expect next_start() == first_book()
     expect read_file("my.book") is none
   })
 }
 
 test "the book is the file's meanings, and a ride leaves the file as it was" with scenarios {
-  scenarios.run(main, autostart: false, () => {
+  on_machine(() => {
     write_file("my.book", edited_file)
     expect next_start() == ["1* = 4+ this", "2* = 5+ this"]
-    expect answers("ride\nbluff 8D\nquit\n", with_file).contains("Daylight.")
+    expect output_of("ride\nbluff 8D\nquit\n", with_file).contains("Daylight.")
     expect read_file("my.book") == edited_file
   })
 }
 
 test "a file with a bad line stops the game, and is left as it was" with scenarios {
-  scenarios.run(main, autostart: false, () => {
+  on_machine(() => {
     (line, reason) = each(
       (concat(["2* = lots"]), "A promise needs a number"),
       (concat(["ride"]), "A book holds only meanings"),
@@ -136,7 +169,7 @@ test "a file with a bad line stops the game, and is left as it was" with scenari
 }
 
 test "a file that can't be read stops the game, and is left as it was" with scenarios {
-  scenarios.run(main, autostart: false, () => {
+  on_machine(() => {
     write_file("my.book", edited_file)
     main_host().edit_disk(disk => { disk.denied = ["my.book"] })
     expect run_command(with_file, input: "clear\n")
@@ -147,33 +180,14 @@ test "a file that can't be read stops the game, and is left as it was" with scen
   })
 }
 
-// Returns none if the game ends before it answers.
-fn ask(playing: HostProcess, line: Str) -> Text? {
-  seen = playing.stdout().size
-  playing.type_text("{line}\n")
-  expect becomes_true(1h, () => playing.stdout().size > seen or playing.exit_code() is not none)
-  if playing.stdout().size > seen { playing.stdout()[seen..] } else { none }
-}
-
-fn start_game() -> HostProcess {
-  playing = start_command("--seed 3 {with_file}")
-  expect becomes_true(1s, () => playing.stdout().ends_with("or type ride.\n"))
-  playing
-}
-
 test "a meaning that was answered outlasts Ctrl-C or a kill" with scenarios {
-  scenarios.run(main, autostart: false, () => {
+  on_machine(() => {
     playing = start_game()
-    expect ask(playing, "1D = 2+ echoes") == "Written: 1D = 2+ echoes\n"
+    expect reply_to(playing, "1D = 2+ echoes") == "Written: 1D = 2+ echoes\n"
     playing.signal(each(:int, :kill))
     expect playing.wait_for_exit(1s) is not none
     expect next_start() == first_book() + ["1D = 2+ echoes"]
   })
-}
-
-fn listed(shown: Book) -> List<Text> {
-  meanings = shown.lines.map(line => line.text())
-  if shown.limit is some(hum) { ["limit {hum.code()}"] + meanings } else { meanings }
 }
 
 fn as_typed(change: Change) -> Text {
@@ -190,11 +204,11 @@ fn as_typed(change: Change) -> Text {
 // The game that's never stopped, and has no file, says what the book should be.
 test "any changes that were answered are there at the next start" (changes: List<Change>)
     with scenarios {
-  scenarios.run(main, autostart: false, () => {
+  on_machine(() => {
     var unstopped = Game(3)
     playing = start_game()
     for change in changes {
-      expect ask(playing, as_typed(change)) == "{unstopped.respond(:change(change))}\n"
+      expect reply_to(playing, as_typed(change)) == "{unstopped.respond(:change(change))}\n"
     }
 
     playing.signal(:kill)
@@ -204,7 +218,7 @@ test "any changes that were answered are there at the next start" (changes: List
 
 test "whatever fails and when, the file is a whole book with each change that was saved"
     with scenarios {
-  scenarios.run(main, autostart: false, () => {
+  on_machine(() => {
     var unstopped = Game(3), possible: List<List<Text>> = [first_book()]
     playing = start_game()
     simulate(
@@ -213,7 +227,7 @@ test "whatever fails and when, the file is a whole book with each change that wa
       ] {
         _ = say(edit unstopped, line)
         possible.push(listed(unstopped.book()))
-        answer = ask(playing, line) else break
+        answer = reply_to(playing, line) else break
         if not answer.contains("wasn't saved") { possible = [listed(unstopped.book())] }
       }
     )
@@ -224,15 +238,15 @@ test "whatever fails and when, the file is a whole book with each change that wa
 }
 
 test "each kind of change is saved as plain lines, and quit says where" with scenarios {
-  scenarios.run(main, autostart: false, () => {
+  on_machine(() => {
     write_file("my.book", edited_file)
-    expect answers("clear\nquit\n", with_file)
+    expect output_of("clear\nquit\n", with_file)
       == "Your book is empty now.\nTo get your book back, paste these lines in:\n"
         + to_paste(["1* = 4+ this", "2* = 5+ this"])
         + kept_farewell
     expect next_start() == []
 
-    _ = answers("starter\nforget 3*\nquit\n", with_file)
+    _ = output_of("starter\nforget 3*\nquit\n", with_file)
     entries: List<Text> = [
       "1* = 4+ this", "2* = 4+ this", "raise 2* = 3+ this", "raise 3* = 4+ this",
     ]
@@ -242,52 +256,43 @@ test "each kind of change is saved as plain lines, and quit says where" with sce
 
 test "a change that's refused saves nothing, and one that leaves the book the same is saved"
     with scenarios {
-  scenarios.run(main, autostart: false, () => {
-    _ = answers("forget 8D\n2B = 3+ Bell/Canary openings\nride\nclear\n1A = 1 echo\n", with_file)
+  on_machine(() => {
+    _ = output_of("forget 8D\n2B = 3+ Bell/Canary openings\nride\nclear\n1A = 1 echo\n", with_file)
     expect read_file("my.book") is none
 
-    _ = answers(each("starter", "raise 3* = 4+ this"), with_file)
+    _ = output_of(each("starter", "raise 3* = 4+ this"), with_file)
     expect read_file("my.book") == as_file(first_book())
   })
 }
 
 test "after a failed save the game goes on, and quit prints the book" with scenarios {
-  scenarios.run(main, autostart: false, () => {
-    (written, rest) = answers("1D = 2+ echoes\nbook\nquit\n", "--book nowhere/my.book").cut('\n')
+  on_machine(() => {
+    (written, rest) = output_of("1D = 2+ echoes\nbook\nquit\n", "--book nowhere/my.book").cut('\n')
     expect written == "Written: 1D = 2+ echoes"
     (warning, shown) = (rest else "").cut('\n')
     expect warning.starts_with("Your book wasn't saved") and warning.contains("nowhere/my.book")
-    expect shown == answers("1D = 2+ echoes\nbook\nquit\n").cut('\n').1
+    expect shown == output_of("1D = 2+ echoes\nbook\nquit\n").cut('\n').1
   })
 }
 
 test "even the first book is printed if it wasn't saved, until another change is" with scenarios {
-  scenarios.run(main, autostart: false, () => {
+  on_machine(() => {
     write_file("my.book", edited_file)
     playing = start_game()
     set_disk_fault(:full)
-    expect (ask(playing, "starter") else "").contains("wasn't saved")
+    expect (reply_to(playing, "starter") else "").contains("wasn't saved")
     expect read_file("my.book") == edited_file
 
     set_disk_fault(:ok)
     if each(false, true) {
-      expect ask(playing, "1D = 2+ echoes") == "Written: 1D = 2+ echoes\n"
-      expect ask(playing, "quit") == kept_farewell
+      expect reply_to(playing, "1D = 2+ echoes") == "Written: 1D = 2+ echoes\n"
+      expect reply_to(playing, "quit") == kept_farewell
       expect next_start() == first_book() + ["1D = 2+ echoes"]
     } else {
-      expect ask(playing, "quit") == printed_farewell(first_book())
+      expect reply_to(playing, "quit") == printed_farewell(first_book())
       expect read_file("my.book") == edited_file
     }
   })
-}
-
-const kept_farewell = "Your book is kept in my.book.\nGood night.\n"
-
-fn as_file(entries: [Text]) -> Text { entries.map(entry => "{entry}\n").join("") }
-fn to_paste(entries: [Text]) -> Text { "  clear\n" + entries.map(entry => "  {entry}\n").join("") }
-
-fn printed_farewell(entries: [Text]) -> Text {
-  "To use your book again, paste these lines in next time:\n{to_paste(entries)}Good night.\n"
 }
 
 fn says_file_changed(answer: Text?) -> Bool {
@@ -296,51 +301,53 @@ fn says_file_changed(answer: Text?) -> Bool {
 }
 
 test "of two games that share a file, the second leaves the first's save alone" with scenarios {
-  scenarios.run(main, autostart: false, () => {
+  on_machine(() => {
     first = start_game()
     second = start_game()
-    _ = ask(first, "1D = 2+ echoes")
+    _ = reply_to(first, "1D = 2+ echoes")
     for line in ["limit 4D", "2D = 3+ echoes"] {
-      answer = ask(second, line)
+      answer = reply_to(second, line)
       expect answer?.cut('\n').0 == "Written: {line}" and says_file_changed(answer)
     }
 
-    expect ask(first, "quit") == kept_farewell
-    expect ask(second, "quit") == printed_farewell(["limit 4D"] + first_book() + ["2D = 3+ echoes"])
+    expect reply_to(first, "quit") == kept_farewell
+    expect reply_to(second, "quit")
+      == printed_farewell(["limit 4D"] + first_book() + ["2D = 3+ echoes"])
     expect read_file("my.book") == as_file(first_book() + ["1D = 2+ echoes"])
   })
 }
 
 test "an edit by hand is left alone, and a deleted file is made again" with scenarios {
-  scenarios.run(main, autostart: false, () => {
+  on_machine(() => {
     playing = start_game()
-    _ = ask(playing, "1D = 2+ echoes")
+    _ = reply_to(playing, "1D = 2+ echoes")
     edited = as_file(first_book() + ["1D = 2+ echoes", "2A = 0 echoes"])
     write_file("my.book", edited)
-    expect says_file_changed(ask(playing, "limit 4D"))
+    expect says_file_changed(reply_to(playing, "limit 4D"))
     expect read_file("my.book") == edited
 
     remove_file("my.book")
     entries = ["limit 5D"] + first_book() + ["1D = 2+ echoes"]
-    expect ask(playing, "limit 5D") == "Written: limit 5D\n"
+    expect reply_to(playing, "limit 5D") == "Written: limit 5D\n"
     expect read_file("my.book") == as_file(entries)
 
     is_deleted = each(false, true)
     if is_deleted { remove_file("my.book") }
-    expect ask(playing, "quit")
+    expect reply_to(playing, "quit")
       == if is_deleted { printed_farewell(entries) } else { kept_farewell }
   })
 }
 
 test "with no file and no change, quit says only good night" with scenarios {
-  scenarios.run(main, autostart: false, () => {
-    expect answers("quit\n", with_file) == "Good night.\n"
+  on_machine(() => {
+    expect output_of("quit\n", with_file) == "Good night.\n"
     expect read_file("my.book") is none
   })
 }
 
 // What can happen to a file that two games share. With few changes and edits, they often coincide.
 type Sharer = Int where 0 <= it <= 1
+
 type Sharing = change(Sharer, Typed) | start_again(Sharer) | edit_by_hand(Edit) | delete
 
 table Typed | line: Str {
@@ -371,7 +378,7 @@ fn Sitting.new() -> Sitting {
 fn Sitting.check_change(edit self, line: Str) {
   before = read_file("my.book")
   usual = "{say(edit @model, line)}\n"
-  answer = ask(@playing, line) else panic("it answers")
+  answer = reply_to(@playing, line) else panic("it answers")
   @is_unsaved = before is not none and before != @seen
   if @is_unsaved {
     expect read_file("my.book") == before
@@ -384,7 +391,7 @@ fn Sitting.check_change(edit self, line: Str) {
 
 fn Sitting.check_quit(self) {
   before = read_file("my.book")
-  expect ask(@playing, "quit")
+  expect reply_to(@playing, "quit")
     == if @seen is none and not @is_unsaved {
       "Good night.\n"
     } else if @is_unsaved or before != @seen {
@@ -399,7 +406,7 @@ fn Sitting.check_quit(self) {
 test "whoever changes the file and when, no game overwrites that, or calls a lost book kept" (
   events: List<Sharing>,
 ) with scenarios {
-  scenarios.run(main, autostart: false, () => {
+  on_machine(() => {
     var sittings = [Sitting(), Sitting()]
     for event in events {
       match event {
@@ -419,10 +426,10 @@ test "whoever changes the file and when, no game overwrites that, or calls a los
 
 test "of two games that save at the same time, one keeps its whole book and the other is told"
     with scenarios {
-  scenarios.run(main, autostart: false, () => {
+  on_machine(() => {
     games = [start_game(), start_game()]
     lines = ["1A = 0 echoes", "1D = 2+ echoes"]
-    replies = simulate(only: [], () => tasks.map_index(2, at => ask(games[at], lines[at])))
+    replies = simulate(only: [], () => tasks.map_index(2, at => reply_to(games[at], lines[at])))
     winner = if says_file_changed(replies[0]) { 1 } else { 0 }
     expect replies[winner] == "Written: {lines[winner]}\n"
     expect says_file_changed(replies[1 - winner])
@@ -431,28 +438,28 @@ test "of two games that save at the same time, one keeps its whole book and the 
 }
 
 test "a failed save that reached the file isn't taken for a change made elsewhere" with scenarios {
-  scenarios.run(main, autostart: false, () => {
+  on_machine(() => {
     playing = start_game()
-    _ = simulate(() => ask(playing, "1D = 2+ echoes"))
+    _ = simulate(() => reply_to(playing, "1D = 2+ echoes"))
     if playing.exit_code() is not none { return }
-    expect ask(playing, "limit 4D") == "Written: limit 4D\n"
+    expect reply_to(playing, "limit 4D") == "Written: limit 4D\n"
     expect next_start() == ["limit 4D"] + first_book() + ["1D = 2+ echoes"]
   })
 }
 
 test "quit prints the book if its file can no longer be read" with scenarios {
-  scenarios.run(main, autostart: false, () => {
+  on_machine(() => {
     write_file("my.book", "1D = 2+ echoes")
     playing = start_game()
     main_host().edit_disk(disk => { disk.denied = ["my.book"] })
-    expect ask(playing, "quit") == printed_farewell(["1D = 2+ echoes"])
+    expect reply_to(playing, "quit") == printed_farewell(["1D = 2+ echoes"])
   })
 }
 
 expect guide.welcome.contains("--book FILE") and guide.help.contains("--book FILE")
 
 test "a question that's badly put is refused, and the book stays as it was" with scenarios {
-  scenarios.run(main, autostart: false, () => {
+  on_machine(() => {
     (meant, reason) = each(
       ("ask 0 echoes", "promises before it asks"),
       ("nothing ask", "none of them empty"),
@@ -462,88 +469,88 @@ test "a question that's badly put is refused, and the book stays as it was" with
       ("nothing ask 2+ Bell openings/middles", "could be read two ways"),
     )
 
-    (refusal, rest) = answers("1A = {meant}\nbook\n").cut('\n')
+    (refusal, rest) = output_of("1A = {meant}\nbook\n").cut('\n')
     expect refusal.contains(reason)
-    expect rest == answers("book\n")
+    expect rest == output_of("book\n")
   })
 }
 
 test "a question is saved, replaced and forgotten with its line" with scenarios {
-  scenarios.run(main, autostart: false, () => {
+  on_machine(() => {
     playing = start_game()
-    _ = ask(playing, "1A = 4+ this or 2+ echoes ask 0 echoes, 0-2 this; 3 this or 1 echo")
+    _ = reply_to(playing, "1A = 4+ this or 2+ echoes ask 0 echoes, 0-2 this; 3 this or 1 echo")
     playing.signal(:kill)
     expect next_start()
       == first_book() + ["1A = 4+ this or 2+ echoes ask 0 echoes, 0-2 this; 3 this or 1 echo"]
 
     if each(false, true) {
-      _ = answers("1A = 4+ this", with_file)
+      _ = output_of("1A = 4+ this", with_file)
       expect next_start() == first_book() + ["1A = 4+ this"]
     } else {
-      _ = answers("forget 1A", with_file)
+      _ = output_of("forget 1A", with_file)
       expect next_start() == first_book()
     }
 
-    expect not answers("ride\nbluff 1A\n", with_file).contains("asks")
+    expect not output_of("ride\nbluff 1A\n", with_file).contains("asks")
   })
 }
 
 test "a limit that isn't one hum is refused, and nothing is changed or saved" with scenarios {
-  scenarios.run(main, autostart: false, () => {
+  on_machine(() => {
     line = each("limit", "limit 4", "limit 4*", "limit 9A", "limit pass", "limit 4D 5A")
-    (refusal, rest) = answers("{line}\nbook\n", with_file).cut('\n')
+    (refusal, rest) = output_of("{line}\nbook\n", with_file).cut('\n')
     expect refusal.starts_with("A limit is one hum")
-    expect rest == answers("book\n", with_file)
+    expect rest == output_of("book\n", with_file)
     expect read_file("my.book") is none
   })
 }
 
 test "forgetting a limit that isn't there saves nothing" with scenarios {
-  scenarios.run(main, autostart: false, () => {
-    expect answers("forget limit", with_file).starts_with("Your book has no limit.\n")
+  on_machine(() => {
+    expect output_of("forget limit", with_file).starts_with("Your book has no limit.\n")
     expect read_file("my.book") is none
   })
 }
 
 test "a limit outlasts a kill, until it's removed" with scenarios {
-  scenarios.run(main, autostart: false, () => {
+  on_machine(() => {
     playing = start_game()
-    expect ask(playing, "limit 4D") == "Written: limit 4D\n"
+    expect reply_to(playing, "limit 4D") == "Written: limit 4D\n"
     playing.signal(:kill)
     expect next_start() == ["limit 4D"] + first_book()
 
     line = each("clear", "starter", "forget limit")
-    _ = answers(line, with_file)
+    _ = output_of(line, with_file)
     expect next_start() == if line == "clear" { [] } else { first_book() }
   })
 }
 
 test "without a file, quit prints a book whose only change is its limit" with scenarios {
-  scenarios.run(main, autostart: false, () => {
-    expect answers("limit 4D\nquit\n")
+  on_machine(() => {
+    expect output_of("limit 4D\nquit\n")
       .ends_with("\n{printed_farewell(["limit 4D"] + first_book())}")
   })
 }
 
 test "clear and starter end with the lines that bring the old book back" with scenarios {
-  scenarios.run(main, autostart: false, () => {
+  on_machine(() => {
     (line, options) = (each("clear", "starter"), each("", with_file))
     entries = ["limit 4D"] + first_book() + ["1D = 2+ echoes"]
-    usual = answers(line).trim_suffix("Good night.\n").cut_text("To use your book again").0
-    expect answers("1D = 2+ echoes\nlimit 4D\n{line}\n", options).contains(
+    usual = output_of(line).trim_suffix("Good night.\n").cut_text("To use your book again").0
+    expect output_of("1D = 2+ echoes\nlimit 4D\n{line}\n", options).contains(
       "Written: limit 4D\n{usual}To get your book back, paste these lines in:\n{to_paste(entries)}"
     )
 
     if options == "" { return }
     expect read_file("my.book") == if line == "clear" { "" } else { as_file(first_book()) }
-    _ = answers(to_paste(entries), with_file)
+    _ = output_of(to_paste(entries), with_file)
     expect read_file("my.book") == as_file(entries)
   })
 }
 
 test "neither offers to bring back the first book, or an empty one" with scenarios {
-  scenarios.run(main, autostart: false, () => {
-    expect not answers("starter\nclear\nclear\nstarter\n").contains("To get your book back")
+  on_machine(() => {
+    expect not output_of("starter\nclear\nclear\nstarter\n").contains("To get your book back")
   })
 }
 
@@ -556,7 +563,7 @@ fn report_at_start() -> List<Text> {
 }
 
 test "a line of the file that takes out earlier meanings is reported with them" with scenarios {
-  scenarios.run(main, autostart: false, () => {
+  on_machine(() => {
     contents = "1A = 2 echoes\n1B = 0 echoes\n\n1* = 4+ this\n"
     write_file("my.book", contents)
     expect report_at_start() == [
@@ -565,8 +572,8 @@ test "a line of the file that takes out earlier meanings is reported with them" 
       "  in place of: 1B = 0 echoes",
     ]
 
-    expect answers("quit", with_file) == kept_farewell and read_file("my.book") == contents
-    expect answers("limit 4D", with_file) == "Written: limit 4D\n{kept_farewell}"
+    expect output_of("quit", with_file) == kept_farewell and read_file("my.book") == contents
+    expect output_of("limit 4D", with_file) == "Written: limit 4D\n{kept_farewell}"
     expect read_file("my.book") == as_file(["limit 4D", "1* = 4+ this"])
 
     write_file("my.book", "1* = 4+ this\n1A = 2 echoes\n1B = 0 echoes\n")
@@ -597,7 +604,7 @@ test "whatever is typed, a meaning leaves the book only if it's forgotten or sho
 test "whatever a file holds, each of its meanings is either in the book or reported" (
   meanings: List<book.Line>,
 ) with scenarios {
-  scenarios.run(main, autostart: false, () => {
+  on_machine(() => {
     written = meanings.map(line => line.text())
     write_file("my.book", as_file(written))
     reported = report_at_start().filter_map(line => "{try line.strip_prefix("  in place of: ")}")
@@ -606,12 +613,12 @@ test "whatever a file holds, each of its meanings is either in the book or repor
 }
 
 test "a count of exactly one is written, listed and saved in the singular" with scenarios {
-  scenarios.run(main, autostart: false, () => {
+  on_machine(() => {
     singular = "1A = 1 echo, 1 Bell close/echo or 1 fragment "
       + "ask 1 opening; 1+ echoes; 0-1 echoes; 2 fragments"
     mixed = "1A = 1 echoes, 1 Bell closes/echoes or 1 fragments "
       + "ask 1 openings; 1+ echo; 0-1 echo; 2 fragment"
-    expect answers(mixed, with_file) == "Written: {singular}\n{kept_farewell}"
+    expect output_of(mixed, with_file) == "Written: {singular}\n{kept_farewell}"
     expect read_file("my.book") == as_file(first_book() + [singular])
 
     write_file("my.book", each(singular, mixed))
@@ -621,7 +628,7 @@ test "a count of exactly one is written, listed and saved in the singular" with 
 
 test "a file's repeated meaning is reported in the game's spelling, and a second limit isn't"
     with scenarios {
-  scenarios.run(main, autostart: false, () => {
+  on_machine(() => {
     write_file(
       "my.book",
       "limit 3A\n1a = 1 ECHOES\n1A = 1 echo\n2B = 5+ Bell\nlimit 4D\n2* = 4+ this\n",
