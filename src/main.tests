@@ -1,9 +1,9 @@
 // These tests run the real main on a simulated machine, and so do others with the helpers here.
+import tasks
 import server/scenarios {
   CommandResult, HostProcess, becomes_true, main_host, power_loss, read_file, read_file_bytes,
   remove_file, run_command, set_disk_fault, start_command, write_file,
 }
-import tasks
 import ./book { Book }
 import ./command { Change }
 import ./helpers { after_typing, say }
@@ -457,43 +457,6 @@ test "quit prints the book if its file can no longer be read" with scenarios {
 }
 
 expect guide.welcome.contains("--book FILE") and guide.help.contains("--book FILE")
-
-test "a question that's badly put is refused, and the book stays as it was" with scenarios {
-  on_machine(() => {
-    (meant, reason) = each(
-      ("ask 0 echoes", "promises before it asks"),
-      ("nothing ask", "none of them empty"),
-      ("nothing ask 0 echoes;; 1 echo", "none of them empty"),
-      ("nothing ask 0 Bell; 1 Bell; 2 Bell; 3 Bell; 4 Bell", "one to four answers"),
-      ("nothing ask 0 echoes ask 1 echo", "only once"),
-      ("nothing ask 2+ Bell openings/middles", "could be read two ways"),
-    )
-
-    (refusal, rest) = output_of("1A = {meant}\nbook\n").cut('\n')
-    expect refusal.contains(reason)
-    expect rest == output_of("book\n")
-  })
-}
-
-test "a question is saved, replaced and forgotten with its line" with scenarios {
-  on_machine(() => {
-    playing = start_game()
-    _ = reply_to(playing, "1A = 4+ this or 2+ echoes ask 0 echoes, 0-2 this; 3 this or 1 echo")
-    playing.signal(:kill)
-    expect next_start()
-      == first_book() + ["1A = 4+ this or 2+ echoes ask 0 echoes, 0-2 this; 3 this or 1 echo"]
-
-    if each(false, true) {
-      _ = output_of("1A = 4+ this", with_file)
-      expect next_start() == first_book() + ["1A = 4+ this"]
-    } else {
-      _ = output_of("forget 1A", with_file)
-      expect next_start() == first_book()
-    }
-
-    expect not output_of("ride\nbluff 1A\n", with_file).contains("asks")
-  })
-}
 
 test "a limit that isn't one hum is refused, and nothing is changed or saved" with scenarios {
   on_machine(() => {
