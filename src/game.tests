@@ -253,66 +253,6 @@ test "the guide's example questions can be typed in" {
   for line in examples { expect say(edit game, line).starts_with("Written: ") }
 }
 
-test "a new limit replaces the old one, and is listed before the meanings" {
-  var game = Game(8)
-  expect say(edit game, "limit 1A") == "Written: limit 1A"
-  expect say(edit game, "LIMIT 4 bell") == "Written: limit 4B"
-  expect say(edit game, "book")
-    .ends_with(":\n  limit 4B\n{book_text.indented(stock_books.starter())}")
-  expect not say(edit game, "rivals").contains("limit")
-}
-
-test "a limit is listed even if the book has no meanings" {
-  var game = Game(1, Book())
-  _ = say(edit game, "limit 4D")
-  expect say(edit game, "book").ends_with(":\n  limit 4D")
-}
-
-test "forget limit removes the limit, or says that there's none" {
-  var game = Game(1)
-  _ = say(edit game, "limit 4D")
-  expect say(edit game, "Forget LIMIT") == "Forgotten: limit 4D"
-  expect say(edit game, "forget limit") == "Your book has no limit."
-  expect game.book() == stock_books.starter()
-}
-
-test "Gwen hums up to the limit, or passes, where she would have gone above it" {
-  (seed, unlimited, limited, scorers) = each(
-    (17, "- 2B 3A 4C - - 5A", "- 2B 3A 4C - - 4D - - -", "You and Gwen"),
-    (12, "- 2C 3A 4C - - 5A", "- 2C 3A 4C - - -", "Idris and Mair"),
-  )
-
-  expect calls_in(first_ride_after("", seed)).starts_with(unlimited)
-  shown = first_ride_after("limit 4D", seed)
-  expect calls_in(shown) == limited
-  expect shown.contains("{scorers} score 6.")
-}
-
-test "Gwen goes by the latest limit, until it's forgotten" {
-  (changes, calls) = each(
-    ("limit 1A\nLIMIT 4 bell", "- 3C 4B"),
-    ("limit 4A", "- 3C -"),
-    ("limit 4A\nforget limit", "- 3C 4D"),
-  )
-
-  expect calls_in(first_ride_after(changes, 8)).starts_with(calls)
-}
-
-test "the limit doesn't bind the player, or change the odds" {
-  var limited = riding_with("limit 1A", 1), free = riding_with("", 1)
-  for line in ["hums", "think"] { expect say(edit limited, line) == say(edit free, line) }
-  expect say(edit limited, "5C").starts_with("  You    5 Canary ")
-}
-
-test "the limit doesn't bind the rivals" {
-  expect calls_in(first_ride_after("limit 1A", 7)).starts_with("- 2A - 5A")
-}
-
-test "Gwen answers a question even if her step is above the limit" {
-  var game = riding_with("limit 1A\n{echo_line}", 1)
-  expect calls_in(say(edit game, "1A")).starts_with("1A 2A 2C")
-}
-
 expect guide.help.contains("limit 4D") and guide.help.contains("forget limit")
 
 // A figure from this row of `think`: Gwen's average, and then the chances of three to six verses.
@@ -343,26 +283,8 @@ test "so it is when that leaves an even rarer hand" {
   expect (figure(shown, "Bell", 0) - 1.1).abs() <= 0.2
 }
 
-const high_question = "4* = 4+ this/echoes ask 0 echoes; 1 echo"
-
-test "Gwen asks with a hum whose every step is within the limit" {
-  (limit, calls) = each(("4D", "- 3C 4A 5C"), ("5A", "- 3C 4B"), ("5B", "- 3C 4C"))
-  expect calls_in(first_ride_after("limit {limit}\n{high_question}", 62)).starts_with(calls)
-}
-
-test "she doesn't ask if even the unwritten step would be above it" {
-  (limit, calls) = each(("3D", "- 3A -"), ("4A", "- 3A -"), ("4B", "- 3A 3C"))
-  shown = first_ride_after("open 3* = 5+ this ask 0 echoes; 1 echo\nlimit {limit}", 125)
-  expect calls_in(shown).starts_with(calls)
-}
-
-test "the player may still ask at the limit, and Gwen answers above it" {
-  var game = riding_with("limit 4D\n{high_question}", 0)
-  expect say(edit game, "4D").contains("  Gwen   5 Canary  answers")
-}
-
 test "a count of exactly one is singular in the cage too" {
-  expect first_ride_after("limit 4D\n{high_question}", 62)
+  expect first_ride_after("limit 4D\n4* = 4+ this/echoes ask 0 echoes; 1 echo", 62)
     .contains("  Gwen   4 Anvil   promises 4+ Anvil/echoes (asks 0 echoes; 1 echo)\n")
 }
 

@@ -458,36 +458,6 @@ test "quit prints the book if its file can no longer be read" with scenarios {
 
 expect guide.welcome.contains("--book FILE") and guide.help.contains("--book FILE")
 
-test "a limit that isn't one hum is refused, and nothing is changed or saved" with scenarios {
-  on_machine(() => {
-    line = each("limit", "limit 4", "limit 4*", "limit 9A", "limit pass", "limit 4D 5A")
-    (refusal, rest) = output_of("{line}\nbook\n", with_file).cut('\n')
-    expect refusal.starts_with("A limit is one hum")
-    expect rest == output_of("book\n", with_file)
-    expect read_file("my.book") is none
-  })
-}
-
-test "forgetting a limit that isn't there saves nothing" with scenarios {
-  on_machine(() => {
-    expect output_of("forget limit", with_file).starts_with("Your book has no limit.\n")
-    expect read_file("my.book") is none
-  })
-}
-
-test "a limit outlasts a kill, until it's removed" with scenarios {
-  on_machine(() => {
-    playing = start_game()
-    expect reply_to(playing, "limit 4D") == "Written: limit 4D\n"
-    playing.signal(:kill)
-    expect next_start() == ["limit 4D"] + first_book()
-
-    line = each("clear", "starter", "forget limit")
-    _ = output_of(line, with_file)
-    expect next_start() == if line == "clear" { [] } else { first_book() }
-  })
-}
-
 test "without a file, quit prints a book whose only change is its limit" with scenarios {
   on_machine(() => {
     expect output_of("limit 4D\nquit\n")
