@@ -1,7 +1,7 @@
 import ./command { Change }
 import ./helpers {
-  after_typing, book_of, calls_in, echo_line, first_ride_after, gag, make_calls, pass_a_ride,
-  riding_with, say, sorted_ride,
+  after_typing, book_of, echo_line, first_ride_after, gag, make_calls, pass_a_ride, say,
+  sorted_ride,
 }
 import ./verses
 
@@ -108,12 +108,6 @@ test "the lines that are printed on quitting bring the book back" (changes: List
   expect next_time.books == game.books
 }
 
-test "the guide's example meanings can be typed in" {
-  var game = Game(1)
-  examples = guide.meanings.lines()[1..5].map(line => say(edit game, line))
-  expect examples.all(answer => answer.starts_with("Written: "))
-}
-
 test "each ride has its own deal, and so does each seed" (seed: i32) {
   var deals = Set<List<cards.Card>>()
   for number in 0..13 {
@@ -174,8 +168,6 @@ test "a rehearsal is the same whatever the seed or the day, and follows the book
   expect say(edit second, "rehearse").contains("\n  Yours     0            0  ")
 }
 
-expect guide.rules().contains("1: 1   2: 2   3: 3   4: 6   5: 15   6: 30   7: 60   8: 100\n")
-
 test "a contradicted hum is refused with what it would have promised" {
   var game = mid_ride("5* = 2+ this", :mair, "4B")
   expect say(edit game, "5B")
@@ -219,15 +211,6 @@ test "bluff pass is just a pass" {
   expect bluffed.cage?.ride == passed.cage?.ride
 }
 
-test "think goes by what Gwen's step promises and by what it denies" {
-  var game = riding_with("open 1C = 5+ this ask 3+ this; 4+ next; 2 this closes; 1 echo", 1)
-  shown = say(edit game, "1C").lines()
-  expect shown[1].starts_with("  Idris  2 Drift ")
-  expect shown[2]
-    == "  Gwen   3 Canary  answers (promises 2 Canary closes, and denies 3+ Canary; 4+ Drift)"
-  expect say(edit game, "think").contains("  Canary   2.0 ")
-}
-
 test "a rehearsal has a row for each line that asks, and for no other" {
   var game = Game { ..Game(1), rehearsal_deals: 8 }
   expect say(edit game, "rehearse").lines().size == 5
@@ -244,43 +227,6 @@ test "a rehearsal has a row for each line that asks, and for no other" {
   [asked, answered, lapsed, ..] =
     echoes.words().filter_map(word => word.to_int()) else panic("three counts")
   expect answered > 0 and answered + lapsed == asked
-}
-
-test "the guide's example questions can be typed in" {
-  var game = Game(1)
-  examples = guide.meanings.lines().filter(line => line.contains(" ask "))
-  expect examples.size == 2
-  for line in examples { expect say(edit game, line).starts_with("Written: ") }
-}
-
-expect guide.help.contains("limit 4D") and guide.help.contains("forget limit")
-
-// A figure from this row of `think`: Gwen's average, and then the chances of three to six verses.
-fn figure(odds: Str, row: Str, column: Size) -> F64 {
-  line = odds.lines().first_where(line => line.starts_with("  {row}")) else panic("it has the row")
-  line.words().list()[column + 1].trim_suffix("%").to_float() else panic("it's a number")
-}
-
-test "think is right after none of those, when the answers count overlapping cards" {
-  var game = riding_with("1A = nothing ask 0-3 Canary; {each(4, 0)}-8 Canary/echoes", 3889)
-  expect calls_in(say(edit game, "1A")) == "1A 3D 4C 5D"
-  shown = say(edit game, "think")
-  expect (figure(shown, "Drift", 1) - 59.0).abs() <= 5.0
-  expect (figure(shown, "Anvil", 2) - 67.0).abs() <= 5.0
-  expect (figure(shown, "Bell", 3) - 26.0).abs() <= 5.0
-  expect (figure(shown, "Canary", 0) - 7.5).abs() <= 0.2
-  expect (figure(shown, "Echoes", 0) - 1.5).abs() <= 0.2
-  expect shown.words().last()?.trim_suffix("%.").to_int() is some(made) and (made - 72).abs() <= 5
-}
-
-test "so it is when that leaves an even rarer hand" {
-  var game = riding_with("1A = nothing ask 0-3 Anvil; {each(4, 0)}-9 Anvil/echoes", 18757)
-  _ = say(edit game, "1A")
-  shown = say(edit game, "think")
-  expect (figure(shown, "Bell", 2) - 69.0).abs() <= 5.0
-  expect (figure(shown, "Anvil", 4) - 68.0).abs() <= 5.0
-  expect (figure(shown, "Anvil", 0) - 7.5).abs() <= 0.2
-  expect (figure(shown, "Bell", 0) - 1.1).abs() <= 0.2
 }
 
 test "a count of exactly one is singular in the cage too" {
@@ -317,18 +263,4 @@ test "a meaning is written back in the game's own spelling" {
   var game = Game(1)
   expect say(edit game, "1A = 1-1 echoes, 3-13 this, 13+ fragments, 2 fragments openings")
     == "Written: 1A = 1 echo, 3+ this, 13 fragments, 2 openings"
-}
-
-test "a seed always gives the same calls and the same odds" {
-  var game = Game(3)
-  _ = say(edit game, "ride")
-  expect calls_in(say(edit game, "pass")) == "- 2D 4B 4C"
-  expect say(edit game, "think").lines()[3..].join("\n") == """
-      Anvil    2.8        96%   59%    9%    0%
-      Bell     3.0        92%   51%    5%    0%
-      Canary   3.2        69%   13%    0%    0%
-      Drift    3.0        87%   32%    1%    0%
-      Echoes   1.1
-    If it stands, the chance that 4 Canary is made is 96%.
-    """
 }

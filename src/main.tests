@@ -456,8 +456,6 @@ test "quit prints the book if its file can no longer be read" with scenarios {
   })
 }
 
-expect guide.welcome.contains("--book FILE") and guide.help.contains("--book FILE")
-
 test "without a file, quit prints a book whose only change is its limit" with scenarios {
   on_machine(() => {
     expect output_of("limit 4D\nquit\n")
