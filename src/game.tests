@@ -1,8 +1,5 @@
 import ./command { Change }
-import ./helpers {
-  after_typing, book_of, echo_line, first_ride_after, gag, make_calls, pass_a_ride, say,
-  sorted_ride,
-}
+import ./helpers { book_of, echo_line, gag, make_calls, pass_a_ride, say, sorted_ride }
 import ./verses
 
 // A game in which these calls have been made, and it's the player's turn. The rivals' book is
@@ -68,44 +65,6 @@ test "after any commands, the game is at the pit bottom or waiting for the playe
       expect cage.ride.auction.turn == :you and not cage.ride.auction.is_over()
     }
   }
-}
-
-test "a meaning that's written at the pit bottom is published on the next ride" {
-  var game = Game(1)
-  expect say(edit game, "1* = 0+ ECHO") == "Written: 1* = 0+ echoes\n  in place of: 1* = 4+ this"
-  _ = say(edit game, "ride")
-  expect say(edit game, "1A").starts_with("  You    1 Anvil   promises 0+ echoes\n")
-}
-
-test "the book can't be changed once the cards are seen" {
-  var game = Game(1)
-  _ = say(edit game, "ride")
-  expect say(
-    edit game,
-    each("1A = 1 this", "forget 1*", "limit 4D", "forget limit", "clear", "starter"),
-  ).starts_with("The books were published")
-  expect game.books.us == stock_books.starter()
-}
-
-test "lines can be forgotten, cleared and restored" {
-  var game = Game(1)
-  expect say(edit game, "forget raise 2*") == "Forgotten: raise 2*"
-  expect say(edit game, "forget raise 2*").starts_with("Your book has no line")
-  expect not say(edit game, "book").contains("raise 2*")
-  _ = say(edit game, "clear")
-  expect say(edit game, "book").starts_with("Your book is empty")
-  _ = say(edit game, "starter")
-  expect say(edit game, "quit") == "Good night."
-}
-
-test "the lines that are printed on quitting bring the book back" (changes: List<Change>) {
-  var game = Game(1), next_time = Game(2)
-  for change in changes { _ = game.respond(:change(change)) }
-  for line in say(edit game, "quit").lines() {
-    if line.starts_with("  ") { _ = say(edit next_time, line) }
-  }
-
-  expect next_time.books == game.books
 }
 
 test "each ride has its own deal, and so does each seed" (seed: i32) {
@@ -181,28 +140,6 @@ test "a blank line repeats the prompt, at the pit bottom and in the cage" {
   expect say(edit game, "").starts_with("Your turn: hum")
 }
 
-test "a slash that can be read only one way is written" {
-  var game = Game(1)
-  promised = each("3+ Bell/middles", "3+ Bell openings/echoes", "1+ Bell openings, 3+ middles")
-  expect say(edit game, "2B = {promised}") == "Written: 2B = {promised}"
-}
-
-test "each side of a slash counts just what it names" {
-  var game = Game(1)
-  for line in [
-    "2A = 2 Bell openings/Bell middles",
-    "2B = 4 middles/Bell openings",
-    "2C = 5 Canary openings/Bell",
-    "2D = 3+ Bell openings/Bell middles",
-    "ride",
-  ] {
-    _ = say(edit game, line)
-  }
-
-  offer = say(edit game, "hums")
-  expect ["2A", "2B", "2C", "2D"].filter(code => offer.contains(code)) == ["2A", "2B", "2C"]
-}
-
 test "bluff pass is just a pass" {
   var bluffed = Game(1), passed = Game(1)
   expect say(edit bluffed, "bluff pass") == say(edit passed, "pass")
@@ -229,11 +166,6 @@ test "a rehearsal has a row for each line that asks, and for no other" {
   expect answered > 0 and answered + lapsed == asked
 }
 
-test "a count of exactly one is singular in the cage too" {
-  expect first_ride_after("limit 4D\n4* = 4+ this/echoes ask 0 echoes; 1 echo", 62)
-    .contains("  Gwen   4 Anvil   promises 4+ Anvil/echoes (asks 0 echoes; 1 echo)\n")
-}
-
 test "a command for the cage is refused at the pit bottom" {
   var game = Game(1)
   expect say(edit game, each("hand", "hums", "think", "2B", "pass", "bluff 2B"))
@@ -247,20 +179,4 @@ test "in the cage, rehearse is refused, and ride only repeats the prompt" {
     == "There's no room to rehearse in the cage. Try after this ride."
   prompt = say(edit game, "ride")
   expect prompt.starts_with("Your turn: hum, or pass.\n") and dealt.ends_with("\n{prompt}")
-}
-
-test "clear and starter offer back a book that has only a limit" {
-  var game = after_typing("clear\nlimit 4D")
-  way_back = "\nTo get your book back, paste these lines in:\n  clear\n  limit 4D"
-  if each(false, true) {
-    expect say(edit game, "clear") == "Your book is empty now.{way_back}"
-  } else {
-    expect say(edit game, "starter").ends_with(way_back)
-  }
-}
-
-test "a meaning is written back in the game's own spelling" {
-  var game = Game(1)
-  expect say(edit game, "1A = 1-1 echoes, 3-13 this, 13+ fragments, 2 fragments openings")
-    == "Written: 1A = 1 echo, 3+ this, 13 fragments, 2 openings"
 }

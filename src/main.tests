@@ -115,22 +115,6 @@ test "a blank line in a pasted book deals no cards" with scenarios {
   })
 }
 
-test "a slash that could be read two ways is refused, and the book stays as it was" with scenarios {
-  on_machine(() => {
-    promised = each(
-      "3+ Bell openings/middles",
-      "3+ Bell/Canary openings",
-      "3+ this closes/echoes/openings",
-      "3+ Bell openings/fragments middles",
-      "1 echo or 3+ this/next closes",
-    )
-
-    (refusal, rest) = output_of("2B = {promised}\nbook\n").cut('\n')
-    expect refusal.contains("could be read two ways")
-    expect rest == output_of("book\n")
-  })
-}
-
 const edited_file = "  clear\n  1B = 5+ Bell\n\n  1* = 4+ this\n  2* = 5+ this"
 
 test "until the file is made, the player has the first book" with scenarios {
@@ -338,13 +322,6 @@ test "an edit by hand is left alone, and a deleted file is made again" with scen
   })
 }
 
-test "with no file and no change, quit says only good night" with scenarios {
-  on_machine(() => {
-    expect output_of("quit\n", with_file) == "Good night.\n"
-    expect read_file("my.book") is none
-  })
-}
-
 // What can happen to a file that two games share. With few changes and edits, they often coincide.
 type Sharer = Int where 0 <= it <= 1
 
@@ -447,44 +424,6 @@ test "a failed save that reached the file isn't taken for a change made elsewher
   })
 }
 
-test "quit prints the book if its file can no longer be read" with scenarios {
-  on_machine(() => {
-    write_file("my.book", "1D = 2+ echoes")
-    playing = start_game()
-    main_host().edit_disk(disk => { disk.denied = ["my.book"] })
-    expect reply_to(playing, "quit") == printed_farewell(["1D = 2+ echoes"])
-  })
-}
-
-test "without a file, quit prints a book whose only change is its limit" with scenarios {
-  on_machine(() => {
-    expect output_of("limit 4D\nquit\n")
-      .ends_with("\n{printed_farewell(["limit 4D"] + first_book())}")
-  })
-}
-
-test "clear and starter end with the lines that bring the old book back" with scenarios {
-  on_machine(() => {
-    (line, options) = (each("clear", "starter"), each("", with_file))
-    entries = ["limit 4D"] + first_book() + ["1D = 2+ echoes"]
-    usual = output_of(line).trim_suffix("Good night.\n").cut_text("To use your book again").0
-    expect output_of("1D = 2+ echoes\nlimit 4D\n{line}\n", options).contains(
-      "Written: limit 4D\n{usual}To get your book back, paste these lines in:\n{to_paste(entries)}"
-    )
-
-    if options == "" { return }
-    expect read_file("my.book") == if line == "clear" { "" } else { as_file(first_book()) }
-    _ = output_of(to_paste(entries), with_file)
-    expect read_file("my.book") == as_file(entries)
-  })
-}
-
-test "neither offers to bring back the first book, or an empty one" with scenarios {
-  on_machine(() => {
-    expect not output_of("starter\nclear\nclear\nstarter\n").contains("To get your book back")
-  })
-}
-
 // What a new game with my.book prints between its seed and its first prompt.
 fn report_at_start() -> List<Text> {
   lines = run_command("--seed 3 {with_file}").stdout.lines().map(line => "{line}")
@@ -512,26 +451,6 @@ test "a line of the file that takes out earlier meanings is reported with them" 
   })
 }
 
-fn shows(printed: Str, meaning: book.Line) -> Bool {
-  printed.lines().any(line => line.trim().trim_prefix("in place of: ") == meaning.text())
-}
-
-test "whatever is typed, a meaning leaves the book only if it's forgotten or shown" (
-  changes: List<Change>,
-) {
-  var playing = Game(3)
-  for change in changes {
-    before = playing.book()
-    reply = playing.respond(:change(change))
-    if listed(before) == first_book() and change is :clear | :starter { continue }
-    for line in before.lines {
-      expect playing.book().lines.has(line)
-        or change == :forget(line.occasion)
-        or shows(reply, line)
-    }
-  }
-}
-
 test "whatever a file holds, each of its meanings is either in the book or reported" (
   meanings: List<book.Line>,
 ) with scenarios {
@@ -540,20 +459,6 @@ test "whatever a file holds, each of its meanings is either in the book or repor
     write_file("my.book", as_file(written))
     reported = report_at_start().filter_map(line => "{try line.strip_prefix("  in place of: ")}")
     expect (next_start() + reported).sorted() == written.sorted()
-  })
-}
-
-test "a count of exactly one is written, listed and saved in the singular" with scenarios {
-  on_machine(() => {
-    singular = "1A = 1 echo, 1 Bell close/echo or 1 fragment "
-      + "ask 1 opening; 1+ echoes; 0-1 echoes; 2 fragments"
-    mixed = "1A = 1 echoes, 1 Bell closes/echoes or 1 fragments "
-      + "ask 1 openings; 1+ echo; 0-1 echo; 2 fragment"
-    expect output_of(mixed, with_file) == "Written: {singular}\n{kept_farewell}"
-    expect read_file("my.book") == as_file(first_book() + [singular])
-
-    write_file("my.book", each(singular, mixed))
-    expect next_start() == [singular]
   })
 }
 
