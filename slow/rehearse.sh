@@ -3,7 +3,7 @@
 set -e
 program=${PROGRAM:-tmp/main}
 
-# The first book has no question, so its report is what it was before there were any.
+# The first book's whole report. It asks nothing, so there are no rows for questions.
 test "$(echo rehearse | "$program" | tail -n 6)" = "\
 Stand-ins rode 4,000 times, and each book got the same cards.
             songs led    songs made   points
@@ -34,7 +34,7 @@ echo "$report" | grep -q 'Yours  *1,833  *1,580 '
 echo "$report" | grep -q 'behind by 1\.87 points'
 printf 'limit 8D\nrehearse\n' | "$program" | grep -q 'behind by 0\.57 points'
 
-# A high question no longer costs four points a ride, since the asker allows for its answer.
+# A high question costs under two points a ride, since the asker allows for its answer.
 printf '4* = 4+ this/echoes ask 0 echoes; 1 echo\nrehearse\n' \
   | "$program" | grep -q 'behind by [01]\.[0-9]* points'
 

@@ -50,7 +50,7 @@ test "a count of exactly one is written, listed and saved in the singular" with 
   })
 }
 
-test "a count of exactly one is singular in the cage too" {
+test "a count of exactly one is shown in the singular in the cage" {
   expect first_ride_after("limit 4D\n4* = 4+ this/echoes ask 0 echoes; 1 echo", 62)
     .contains("  Gwen   4 Anvil   promises 4+ Anvil/echoes (asks 0 echoes; 1 echo)\n")
 }
@@ -132,7 +132,7 @@ test "clear and starter offer back a book that has only a limit" {
   }
 }
 
-test "neither offers to bring back the first book, or an empty one" with scenarios {
+test "clear and starter don't offer back the first book, or an empty one" with scenarios {
   on_machine(() => {
     expect not output_of("starter\nclear\nclear\nstarter\n").contains("To get your book back")
   })

@@ -196,7 +196,8 @@ test "after a failed save the game goes on, and quit prints the book" with scena
   })
 }
 
-test "even the first book is printed if it wasn't saved, until another change is" with scenarios {
+test "after a failed save, quit prints even the first book, unless a later save succeeds"
+    with scenarios {
   on_machine(() => {
     write_file("my.book", edited_file)
     playing = start_game()

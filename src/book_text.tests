@@ -9,7 +9,7 @@ test "a file's meanings are taken as if typed in order into an empty book" {
 
 expect parse(each("", "\n\n", "clear", "\u{feff}\n CLEAR\nclear\n")).book == Book()
 
-test "any other line is refused, with its number" {
+test "a line that's no meaning or limit is refused, with its number" {
   line = each("clear", "starter", "forget 1*", "ride", "quit", "2B", "# mine", "2* = lots")
   expect parse("1* = 4+ this\n\n{line}\n3* = lots") fails BadLine { number: 3, .. }
 }

@@ -37,7 +37,7 @@ test "a computer's call doesn't depend on hands that it can't see" (seed: Int) {
 
 // Two deals differ by one card that two seats have traded. For as long as the humming is the same
 // in both, the other two seats can't tell them apart.
-test "later in the humming, a call still doesn't depend on hands that it can't see" {
+test "at no point in the humming does a computer's call depend on hands that it can't see" {
   set_time_limit(120s)
   (seed, trader) = (each(0..6), each(Seat.all))
   var rng = random.new(seed)

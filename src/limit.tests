@@ -9,7 +9,7 @@ import ./stock_books
 
 const high_question = "4* = 4+ this/echoes ask 0 echoes; 1 echo"
 
-// Setting and removing it.
+// Setting and removing the limit.
 
 test "a new limit replaces the old one, and is listed before the meanings" {
   var game = Game(8)
@@ -64,7 +64,7 @@ test "a limit outlasts a kill, until it's removed" with scenarios {
   })
 }
 
-// Whom it binds.
+// Whom the limit binds.
 
 test "Gwen hums up to the limit, or passes, where she would have gone above it" {
   (seed, unlimited, limited, scorers) = each(
@@ -115,7 +115,7 @@ test "Gwen asks with a hum whose every step is within the limit" {
   expect calls_in(first_ride_after("limit {limit}\n{high_question}", 62)).starts_with(calls)
 }
 
-test "she doesn't ask if even the unwritten step would be above it" {
+test "Gwen doesn't ask if even the unwritten step would be above the limit" {
   (limit, calls) = each(("3D", "- 3A -"), ("4A", "- 3A -"), ("4B", "- 3A 3C"))
   shown = first_ride_after("open 3* = 5+ this ask 0 echoes; 1 echo\nlimit {limit}", 125)
   expect calls_in(shown).starts_with(calls)

@@ -76,7 +76,7 @@ test "think is right after none of those, when the answers count overlapping car
   expect shown.words().last()?.trim_suffix("%.").to_int() is some(made) and (made - 72).abs() <= 5
 }
 
-test "so it is when that leaves an even rarer hand" {
+test "think is right after none of those, when that leaves only a very rare hand" {
   var game = riding_with("1A = nothing ask 0-3 Anvil; {each(4, 0)}-9 Anvil/echoes", 18757)
   _ = say(edit game, "1A")
   shown = say(edit game, "think")

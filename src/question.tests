@@ -55,7 +55,7 @@ test "a hum that asks is offered and shown with its question, even if it promise
     .starts_with("  You    1 Anvil   promises nothing (asks 0 echoes; 1 echo)\n")
 }
 
-test "a contradicted hum is refused with its question too" {
+test "a contradicted hum that asks is refused with its promise and its question" {
   var game = riding_with("1* = 4+ this ask 3 this; 4+ next", 1)
   expect say(edit game, "1D").starts_with("1D promises 4+ Drift (asks 3 Drift; 4+ Anvil), which")
 }
@@ -146,7 +146,7 @@ test "a bluff beyond the steps can ask a question of its own" {
   expect say(edit game, "bluff 7A").contains("  Gwen   7 Bell    answers (promises 0 echoes)\n")
 }
 
-test "Gwen doesn't ask as if she could stop there" {
+test "Gwen weighs a hum that asks by its steps, and not as if it could stand" {
   shown = first_ride_after("4D = nothing ask 0 echoes; 1 echo; 2 echoes", 7)
   expect calls_in(shown).starts_with("- 2A -")
 }

@@ -270,12 +270,12 @@ test "two weeks and a day are played by the rules, from what's printed" {
   _ = check_rides(each(0..4), 13)
 }
 
-test "so are the first rides of any seed" (seed: Int) {
+test "the first rides of any seed are played by the rules" (seed: Int) {
   set_time_limit(120s)
   _ = check_rides(seed, 2)
 }
 
-test "so are rides with questions, whoever asks and whether or not they lapse" {
+test "rides with questions are played by the rules, whoever asks and whether or not they lapse" {
   set_time_limit(120s)
   printed = List.filled_by(4, seed => check_rides(seed, 13, has_questions: true)).join("\n")
   for miner in ["You", "Gwen"] {
