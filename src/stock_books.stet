@@ -21,8 +21,11 @@ const rivals_lines = """
   raise 4* = 3+ this/echoes
   """
 
-pub fn starter() -> Book { read_stock(starter_lines) }
-pub fn rivals() -> Book { read_stock(rivals_lines) }
+const starter_book = read_stock(starter_lines)
+const rivals_book = read_stock(rivals_lines)
+
+pub fn starter() -> Book { starter_book }
+pub fn rivals() -> Book { rivals_book }
 
 // This is why going back to the first book removes a limit, and why none binds the rivals.
 const neither_has_a_limit = starter().limit is none and rivals().limit is none
