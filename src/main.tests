@@ -109,3 +109,25 @@ test "a blank line in a pasted book deals no cards" with scenarios {
     expect shown.contains("an earlier one):\n  1* = 4+ this\n  2* = 5+ this\n")
   })
 }
+
+const readme: Str = embed "../README.md"
+
+test "the README's first ride runs as shown" with scenarios {
+  on_machine(() => {
+    var typed = "", shown = "", is_in_ride = false
+    for line in readme.lines() {
+      if line.starts_with("```") {
+        is_in_ride = line == "```text"
+      } else if is_in_ride {
+        if line.strip_prefix("> ") is some(rest) {
+          typed.add("{rest}\n")
+        } else {
+          shown.add("{line}\n")
+        }
+      }
+    }
+
+    expect readme.contains("tmp/main --seed 4\n") and shown.contains("The whole yard joins in!")
+    expect run_command("--seed 4", input: typed).stdout.contains("type ride.\n{shown}\nTuesday")
+  })
+}
